@@ -1,0 +1,12 @@
+# Notes
+
+## Open questions
+- The spec doesn't say what the size limit counts. Here it counts steps: the inputs of all the tests added up. A limit on the number of tests wouldn't bound the work, since a model with one input has one test, of any length.
+- The spec doesn't say what happens when a model's states never run out. Exploring takes an optional limit on states, and has none unless the caller gives one.
+
+## Rules that must always hold
+1. An implementation that behaves like my model passes every test.
+2. One that behaves differently fails at least one test, if it has no more states than the minimised model plus my allowance.
+3. The minimised model behaves just like the one that I wrote, and no two of its states behave alike.
+4. I get a complete suite within my size limit, or a refusal. I never get part of a suite, and a suite that fits is never refused.
+5. My results pass only if they are exactly the expected ones. Otherwise I'm told the first place where they differ.
