@@ -1,0 +1,56 @@
+// Machines for the tests, and slow, plain ways to reason about them. Nothing here calls the
+// package.
+
+import random
+
+// For each state and input, the next state and the output. It starts in state 0.
+pub data Table { rows: List<List<(Int, Int)>> }
+
+pub fn Table.inputs(self) -> List<Int> { List.filled_by(@rows[0].size, input => input) }
+
+pub fn Table.step(self, state: Int, input: Int) -> (Int, Int) { @rows[state][input] }
+
+pub fn Table.run(self, inputs: [Int]) -> List<Int> {
+  var state = 0, outputs = List<Int>()
+  for input in inputs {
+    (next, output) = @step(state, input)
+    outputs.push(output)
+    state = next
+  }
+
+  outputs
+}
+
+pub fn Table.reachable_states(self) -> Set<Int> {
+  var reached = Set.of([0])
+  for _ in @rows {
+    for state in reached.keys() {
+      for (next, _) in @rows[state] { reached.add(next) }
+    }
+  }
+
+  reached
+}
+
+// What a test generates in order to get a Table.
+pub data Recipe { state_count: StateCount, input_count: InputCount, rarity: Rarity, seed: u32 }
+pub type StateCount = Int where 1 <= it <= 12
+pub type InputCount = Int where 0 <= it <= 3
+
+// One output in this many may be other than 0. Rare outputs make states hard to tell apart.
+pub type Rarity = Int where 1 <= it <= 6
+
+pub fn Recipe.table(self) -> Table {
+  var rng = random.new(@seed), rows = List<List<(Int, Int)>>()
+  for _ in 0..@state_count {
+    var row = List<(Int, Int)>()
+    for _ in 0..@input_count {
+      output = if rng.below(@rarity) == 0 { rng.below(3) } else { 0 }
+      row.push((rng.below(@state_count), output))
+    }
+
+    rows.push(row)
+  }
+
+  Table { rows }
+}
