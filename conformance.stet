@@ -3,8 +3,9 @@
 pub module
 
 import ./core/machine { Machine, Transition }
+import ./core/minimise { minimise }
 
-// The reachable part of a state machine.
+// A state machine that has been explored and minimised.
 pub type Model<Input: Owned, Output: Owned> {
   // The machine's inputs and outputs are positions in these lists.
   inputs: List<Input>,
@@ -22,8 +23,9 @@ TooManyStates is Shown {
   }
 }
 
-// Finds every state that the inputs can lead to. `step` returns the next state and the output, and
-// is called once for each state and input. An input that's listed twice counts once.
+// Finds every state that the inputs can lead to, and merges those that behave alike. `step` returns
+// the next state and the output, and is called once for each state and input. An input that's
+// listed twice counts once.
 //
 // A model whose states never run out, such as one with an unbounded counter, would be explored
 // until memory did. Give `max_states` to have it refused instead.
@@ -58,7 +60,7 @@ pub fn explore<State: Key + Copy + Owned, Input: Key + Copy + Owned, Output: Key
     inputs: alphabet,
     outputs: outputs.into_list(),
     explored_state_count: machine.size(),
-    machine,
+    machine: minimise(machine),
   }
 }
 
@@ -67,6 +69,9 @@ fn number<T: Key + Copy + Owned>(edit seen: Set<T>, value: T) -> Size {
   seen.add(value)
   seen.size - 1
 }
+
+// How many states are left once those that behave alike have been merged.
+pub fn Model.state_count(self) -> Size { @machine.size() }
 
 // Returns the outputs that the model gives for these inputs, from its starting state. Returns none
 // if one of them isn't among the model's inputs.

@@ -32,6 +32,32 @@ pub fn Table.reachable_states(self) -> Set<Int> {
   reached
 }
 
+// Whether the two give the same outputs for all inputs, from these states. It visits every pair of
+// states that they can be in together.
+pub fn behave_alike(a: Table, a_start: Int, b: Table, b_start: Int) -> Bool {
+  var seen = Set.of([(a_start, b_start)]), waiting: List<(Int, Int)> = [(a_start, b_start)]
+  while waiting.pop() is some((a_state, b_state)) {
+    for input in a.inputs() {
+      (a_next, a_output) = a.step(a_state, input)
+      (b_next, b_output) = b.step(b_state, input)
+      if a_output != b_output { return false }
+      if seen.add((a_next, b_next)) { waiting.push((a_next, b_next)) }
+    }
+  }
+
+  true
+}
+
+// How many different behaviours its reachable states have.
+pub fn Table.behaviour_count(self) -> Int {
+  var different = List<Int>()
+  for state in @reachable_states() {
+    if not different.any(other => behave_alike(self, state, self, other)) { different.push(state) }
+  }
+
+  different.size
+}
+
 // What a test generates in order to get a Table.
 pub data Recipe { state_count: StateCount, input_count: InputCount, rarity: Rarity, seed: u32 }
 pub type StateCount = Int where 1 <= it <= 12
