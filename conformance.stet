@@ -2,7 +2,7 @@
 
 pub module
 
-import ./core/machine { Machine, Transition }
+import ./core/machine { Machine, Transition, start_state }
 import ./core/minimise { minimise }
 
 // A state machine that has been explored and minimised.
@@ -81,5 +81,5 @@ pub fn Model.run<Input: Owned + Equal, Output: Owned + Copy>(
 ) -> List<Output>? {
   var word = List<Size>()
   for input in inputs { word.push(try @inputs.find(input)) }
-  @machine.run(word).map(output => @outputs[output])
+  @machine.run(start_state, word).map(output => @outputs[output])
 }

@@ -16,9 +16,9 @@ pub const start_state = 0
 
 pub fn Machine.size(self) -> Size { @rows.size }
 
-// Returns the output for each input of the word.
-pub fn Machine.run(self, word: [Size]) -> List<Size> {
-  var state: Size = start_state, outputs = List<Size>()
+// Returns the output for each input of the word, starting in the state `from`.
+pub fn Machine.run(self, from: Size, word: [Size]) -> List<Size> {
+  var state = from, outputs = List<Size>()
   for input in word {
     transition = @rows[state][input]
     outputs.push(transition.output)
