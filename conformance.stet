@@ -4,6 +4,11 @@ pub module
 
 import ./core/machine { Machine, Transition, start_state }
 import ./core/minimise { minimise }
+import ./core/suite
+import ./core/wp
+
+pub type Suite<Input: Owned, Output: Owned> = suite.Suite<Input, Output>
+pub type Test<Input: Owned, Output: Owned> = suite.Test<Input, Output>
 
 // A state machine that has been explored and minimised.
 pub type Model<Input: Owned, Output: Owned> {
@@ -20,6 +25,15 @@ pub data TooManyStates { max_states: Size }
 TooManyStates is Shown {
   fn text(self) -> Text {
     "the model has more than {@max_states} reachable states (max_states)"
+  }
+}
+
+pub data SuiteTooLarge { extra_states: Size, max_steps: Size }
+
+SuiteTooLarge is Shown {
+  fn text(self) -> Text {
+    "a complete suite for {@extra_states.with_noun("extra state", "extra states")} "
+      + "needs more than {@max_steps.with_noun("step", "steps")} (max_steps)"
   }
 }
 
@@ -81,5 +95,33 @@ pub fn Model.run<Input: Owned + Equal, Output: Owned + Copy>(
 ) -> List<Output>? {
   var word = List<Size>()
   for input in inputs { word.push(try @inputs.find(input)) }
+  @outputs_for(word)
+}
+
+// Writes the tests. An implementation that behaves like the model passes them all. One that doesn't
+// fails at least one, provided that it's deterministic, is reset before each test, and has at most
+// `state_count() + extra_states` states.
+//
+// Each extra state multiplies the suite's size by about the number of inputs. If the tests would
+// have more than `max_steps` inputs between them, this fails, since part of a suite guarantees
+// nothing.
+pub fn Model.suite<Input: Owned + Copy, Output: Owned + Copy>(
+  self,
+  extra_states: Size,
+  max_steps: Size,
+) -> Suite<Input, Output> fails SuiteTooLarge {
+  words = wp.generate(@machine, extra_states, max_steps) catch _ {
+    fail SuiteTooLarge { extra_states, max_steps }
+  }
+
+  tests = words.map(word => Test {
+    inputs: word.map(input => @inputs[input]),
+    expected: @outputs_for(word),
+  })
+
+  Suite { tests }
+}
+
+fn Model.outputs_for<Input: Owned, Output: Owned + Copy>(self, word: [Size]) -> List<Output> {
   @machine.run(start_state, word).map(output => @outputs[output])
 }

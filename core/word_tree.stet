@@ -28,6 +28,8 @@ pub fn WordTree.new(max_steps: Size) -> WordTree {
   }
 }
 
+pub fn WordTree.leaf_count(self) -> Size { @nodes.count(node => node.is_leaf) }
+
 // Returns the node for a node's word and one more input, adding it if it's new.
 pub fn WordTree.add_input(edit self, parent: Size, input: Size) -> Size fails Full {
   if @children.get((parent, input)) is some(child) { return child }

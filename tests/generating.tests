@@ -1,0 +1,86 @@
+import conformance { Model, SuiteTooLarge, Test, explore }
+import ./machines { Recipe }
+
+type Action = coin | push
+type ExtraStates = Int where 0 <= it <= 2
+
+// Its state is whether it has been paid, and its output is whether someone got through.
+fn turnstile(is_paid: Bool, action: Action) -> (Bool, Bool) {
+  match action {
+    :coin => (true, false)
+    :push => (false, is_paid)
+  }
+}
+
+// The states' words are [] and [coin], and W is [push].
+test "a turnstile gets the suite that's worked out by hand" {
+  suite = explore(false, Action.all, turnstile).suite(extra_states: 0, max_steps: 8)
+  expect suite.tests == [
+    Test { inputs: [:push, :push], expected: [false, false] },
+    Test { inputs: [:coin, :coin, :push], expected: [false, false, true] },
+    Test { inputs: [:coin, :push, :push], expected: [false, true, false] },
+  ]
+}
+
+test "an input that's listed twice adds no tests" {
+  model = explore(false, [Action.coin, :push, :coin], turnstile)
+  expect model.suite(extra_states: 0, max_steps: 100).step_count() == 8
+}
+
+test "a model with one state gets every word that's one longer than the allowance" {
+  suite = explore(0, [1, 2], (state, input) => (state, input)).suite(extra_states: 1, max_steps: 8)
+  expect suite.tests.map(written => written.inputs) == [[1, 1], [1, 2], [2, 1], [2, 2]]
+}
+
+test "a model with no inputs needs no tests" {
+  model = explore(false, List<Action>(), turnstile)
+  expect model.suite(extra_states: each(0, 1 << 56), max_steps: 0).tests.is_empty()
+}
+
+test "a model with one input gets one test, however long" {
+  model = explore(0, [1], (count, amount) => ((count + amount) % 3, count == 2))
+  suite = model.suite(extra_states: 100_000, max_steps: 200_000)
+  expect suite.tests.size == 1 and suite.step_count() == 100_005
+}
+
+test "a huge allowance is refused at once, whatever the limit" {
+  model = explore(false, Action.all.first_items(each(1, 2)), turnstile)
+  expect model.suite(extra_states: 1 << 56, max_steps: 1 << 56) fails SuiteTooLarge { .. }
+  expect explore(false, Action.all, turnstile)
+    .suite(extra_states: 60, max_steps: 1 << 56) fails SuiteTooLarge { extra_states: 60, .. }
+}
+
+expect "{SuiteTooLarge { extra_states: 1, max_steps: 5000 }}"
+  == "a complete suite for 1 extra state needs more than 5,000 steps (max_steps)"
+
+fn model_of(recipe: Recipe) -> Model<Int, Int> {
+  written = recipe.table()
+  explore(0, written.inputs(), (state, input) => written.step(state, input))
+}
+
+test "the step function passes every test" (recipe: Recipe, extra_states: ExtraStates) {
+  written = recipe.table()
+  suite = model_of(recipe).suite(extra_states, max_steps: 1_000_000)
+  expect suite.tests.all(case => written.run(case.inputs) == case.expected)
+}
+
+test "no test is a prefix of another" (recipe: Recipe, extra_states: ExtraStates) {
+  suite = model_of(recipe).suite(extra_states, max_steps: 1_000_000)
+  words = suite.tests.map(case => case.inputs).sorted()
+  for at in 1..words.size {
+    expect words[at].first_items(words[at - 1].size) != words[at - 1]
+  }
+}
+
+test "a suite that just fits is whole, and one step less is refused" (
+  recipe: Recipe,
+  extra_states: ExtraStates,
+) {
+  model = model_of(recipe)
+  suite = model.suite(extra_states, max_steps: 1_000_000)
+  steps = suite.step_count()
+  expect model.suite(extra_states, max_steps: steps) == suite
+  if steps > 0 {
+    expect model.suite(extra_states, max_steps: steps - 1) fails SuiteTooLarge { .. }
+  }
+}
