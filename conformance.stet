@@ -9,6 +9,8 @@ import ./core/wp
 
 pub type Suite<Input: Owned, Output: Owned> = suite.Suite<Input, Output>
 pub type Test<Input: Owned, Output: Owned> = suite.Test<Input, Output>
+pub type Mismatch<Input: Owned, Output: Owned> = suite.Mismatch<Input, Output>
+pub type Difference<Output: Owned> = suite.Difference<Output>
 
 // A state machine that has been explored and minimised.
 pub type Model<Input: Owned, Output: Owned> {
