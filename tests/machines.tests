@@ -48,14 +48,19 @@ pub fn behave_alike(a: Table, a_start: Int, b: Table, b_start: Int) -> Bool {
   true
 }
 
-// How many different behaviours its reachable states have.
-pub fn Table.behaviour_count(self) -> Int {
-  var different = List<Int>()
+// Keeps one state for each behaviour that the reachable states have.
+pub fn Table.minimal(self) -> Table {
+  var kept = List<Int>(), merged_into = Map<Int, Int>()
   for state in @reachable_states() {
-    if not different.any(other => behave_alike(self, state, self, other)) { different.push(state) }
+    merged_into[state] = kept.find_where(other => behave_alike(self, state, self, other)) else {
+      kept.push(state)
+      kept.size - 1
+    }
   }
 
-  different.size
+  Table {
+    rows: kept.map(state => @rows[state].map(((next, output)) => (merged_into[next], output))),
+  }
 }
 
 // What a test generates in order to get a Table.

@@ -19,7 +19,7 @@ test "states that only a long word tells apart are kept" {
 test "one state is left for each behaviour" (recipe: Recipe) {
   written = recipe.table()
   model = explore(0, written.inputs(), (state, input) => written.step(state, input))
-  expect model.state_count() == written.behaviour_count()
+  expect model.state_count() == written.minimal().rows.size
 }
 
 test "state that never affects an output is dropped" (recipe: Recipe, picks: List<u8>) {
@@ -29,7 +29,7 @@ test "state that never affects an output is dropped" (recipe: Recipe, picks: Lis
     ((next, (noise * 2 + input + state) % 5), output)
   })
 
-  expect model.state_count() == written.behaviour_count()
+  expect model.state_count() == written.minimal().rows.size
 
   if recipe.input_count == 0 { return }
   inputs = picks.map(pick => Int(pick) % recipe.input_count)
