@@ -4,6 +4,7 @@ pub module
 
 import ./core/machine { Machine, Transition, start_state }
 import ./core/minimise { minimise }
+import ./core/numbering { Numbering }
 import ./core/suite
 import ./core/wp
 
@@ -30,6 +31,14 @@ TooManyStates is Shown {
   }
 }
 
+pub data NotEqualToItself {}
+
+NotEqualToItself is Shown {
+  fn text(self) -> Text {
+    "the model has a state or an output that doesn't equal itself, such as a NaN"
+  }
+}
+
 pub data SuiteTooLarge { extra_states: Size, max_steps: Size }
 
 SuiteTooLarge is Shown {
@@ -51,39 +60,61 @@ pub fn explore<State: Key + Copy + Owned, Input: Key + Copy + Owned, Output: Key
   step: pure fn(State, Input) -> (State, Output),
   max_states: Size? = none,
 ) -> Model<Input, Output> fails TooManyStates {
-  alphabet = Set.of(inputs).into_list()
-  var states = Set<State>(), outputs = Set<Output>(), rows = List<List<Transition>>()
-  states.add(start)
-  while rows.size < states.size {
-    if max_states is some(limit) and states.size > limit {
+  tabulate(start, Set.of(inputs).into_list(), Set<State>(), Set<Output>(), max_states, step)
+}
+
+// The same as `explore`, for types that have `==` but can't be hashed, such as those that hold a
+// Set or a float. It compares each state with all that came before, so it suits some thousands of
+// them.
+pub fn explore_by_equality<State: Equal + Copy + Owned, Input: Equal + Copy + Owned, Output: Equal + Copy + Owned>(
+  start: State,
+  inputs: [Input],
+  step: pure fn(State, Input) -> (State, Output),
+  max_states: Size? = none,
+) -> Model<Input, Output> fails TooManyStates | NotEqualToItself {
+  var alphabet = List<Input>()
+  for input in inputs { _ = alphabet.number_of(input) }
+  tabulate(start, alphabet, List<State>(), List<Output>(), max_states, (state, input) => {
+    // Such a state would be new each time that it was reached, and such an output could never pass.
+    outcome = step(state, input)
+    if outcome != outcome { fail NotEqualToItself {} }
+    outcome
+  })
+}
+
+// The two numberings have to start empty.
+fn tabulate<State: Owned, Input: Owned, Output: Owned, States: Numbering<State>, Outputs: Numbering<Output>, E>(
+  start: State,
+  take inputs: List<Input>,
+  take states: States,
+  take outputs: Outputs,
+  max_states: Size?,
+  step: fn(State, Input) -> (State, Output) fails E,
+) -> Model<Input, Output> fails TooManyStates | E {
+  var rows = List<List<Transition>>()
+  _ = states.number_of(start)
+  while rows.size < states.seen_count() {
+    if max_states is some(limit) and states.seen_count() > limit {
       fail TooManyStates { max_states: limit }
     }
 
+    state = states.numbered(rows.size)
     var row = List<Transition>()
-    for input in alphabet {
-      (next, output) = step(states.key_at(rows.size), input)
-      row.push(Transition {
-        target: number(edit states, next),
-        output: number(edit outputs, output),
-      })
+    for input in inputs {
+      (next, output) = step(state, input)
+      row.push(Transition { target: states.number_of(next), output: outputs.number_of(output) })
     }
 
     rows.push(row)
   }
 
-  machine = Machine { input_count: alphabet.size, rows }
+  explored = Machine { input_count: inputs.size, rows }
   Model {
-    inputs: alphabet,
-    outputs: outputs.into_list(),
-    explored_state_count: machine.size(),
-    machine: minimise(machine),
+    inputs,
+    outputs: outputs.into_values(),
+    machine: minimise(explored),
+    explored_state_count: explored.size(),
   }
-}
-
-fn number<T: Key + Copy + Owned>(edit seen: Set<T>, value: T) -> Size {
-  if seen.position(value) is some(position) { return position }
-  seen.add(value)
-  seen.size - 1
 }
 
 // How many states are left once those that behave alike have been merged.

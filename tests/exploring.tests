@@ -1,4 +1,4 @@
-import conformance { TooManyStates, explore }
+import conformance { NotEqualToItself, TooManyStates, explore, explore_by_equality }
 import ./machines { Recipe }
 
 fn count_to_five(count: Int, amount: Int) -> (Int, Text) {
@@ -40,4 +40,41 @@ test "a model behaves like its step function" (recipe: Recipe, picks: List<u8>) 
   if recipe.input_count == 0 { return }
   inputs = picks.map(pick => Int(pick) % recipe.input_count)
   expect model.run(inputs) == written.run(inputs)
+}
+
+// It remembers which switches are on, and gives the share of the three that are.
+fn toggle(on: Set<Int>, switch: Int) -> (Set<Int>, F64) {
+  var next = copy on
+  if not next.swap_remove(switch) { next.add(switch) }
+  (next, F64(next.size) / 3.0)
+}
+
+test "states and outputs that can't be hashed are compared instead" {
+  model = explore_by_equality(Set<Int>(), [1, 2, 3, 1], toggle)
+  expect model.explored_state_count == 8 and model.state_count() == 8
+  expect model.run([1, 2, 3, 1]) == [1.0 / 3.0, 2.0 / 3.0, 1.0, 2.0 / 3.0]
+  expect explore_by_equality(Set<Int>(), [1, 2, 3], toggle, max_states: 7) fails TooManyStates {
+    ..,
+  }
+}
+
+test "a state or an output that doesn't equal itself is refused" {
+  expect explore_by_equality(
+    0.0,
+    [0.0],
+    (state, input) => (state / input, true),
+  ) fails NotEqualToItself {}
+  expect explore_by_equality(
+    0.0,
+    [0.0],
+    (state, input) => (state, state / input),
+  ) fails NotEqualToItself {}
+}
+
+test "both ways of exploring lead to the same suite" (recipe: Recipe) {
+  written = recipe.table()
+  inputs = written.inputs() + written.inputs()
+  hashed = explore(0, inputs, (state, input) => written.step(state, input))
+  compared = explore_by_equality(0, inputs, (state, input) => written.step(state, input))
+  expect compared.suite(1, 100_000) == hashed.suite(1, 100_000)
 }
