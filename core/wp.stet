@@ -19,12 +19,13 @@ pub fn generate(machine: Machine, extra_states: Size, max_steps: Size) -> List<W
 
   var tree = WordTree.new(max_steps)
   var probes = reach_states(machine, edit tree)
-
-  // Each leaf so far will be followed by each word of W, in a test of its own. So W needn't be
-  // finished, which can take long, if it's already too large for that.
-  identifiers = identify(machine, max_steps / tree.leaf_count()) else fail Full {}
-
+  branch_count = tree.leaf_count()
   extend_probes(machine, extra_states, edit probes, edit tree)
+
+  // Choosing W can take long for a machine whose suite is far too large, so it waits until the
+  // probes are known to fit. It's also given up once it's too large to follow each branch of the
+  // shortest words, since each of its words will need a test of its own there.
+  identifiers = identify(machine, max_steps / branch_count) else fail Full {}
   check_states(probes, identifiers, extra_states, edit tree)
   tree.longest_words()
 }

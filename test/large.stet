@@ -1,0 +1,80 @@
+// Runs large models, of the shapes that are hardest for each stage.
+
+import conformance
+
+data WrongAnswer { about: Text }
+
+fn timed<E>(name: Str, check: fn() -> Bool fails E) fails E | WrongAnswer {
+  began = Clock.monotonic()
+  if not check() { fail WrongAnswer { about: name } }
+  Console.print("{name}: {Clock.monotonic() - began}")
+}
+
+// Goes to a state that looks random, with one bit of output.
+fn scramble(state: Int, input: Int, size: Int) -> (Int, Bool) {
+  seed = u64(state * 1000 + input + 1) *% 0x9e37_79b9_7f4a_7c15
+  mixed = (seed ^ (seed >> 31)) *% 0xbf58_476d_1ce4_e5b9
+  (Int(mixed >> 24) % size, mixed >> 63 == 0)
+}
+
+// Only shows where it is when it wraps round.
+fn count(state: Int, amount: Int, size: Int) -> (Int, Bool) {
+  ((state + amount) % size, state + amount == size)
+}
+
+// Only shows where it is when the input names its state, so W needs a word for each state.
+fn guess(state: Int, input: Int, size: Int) -> (Int, Bool) {
+  ((state + input) % size, state == input)
+}
+
+fn is_sound(inputs: [Int], step: pure fn(Int, Int) -> (Int, Bool), extra_states: Size) -> Bool {
+  suite = conformance.explore(0, inputs, step).suite(extra_states, max_steps: 200_000_000)
+  Console.print("{suite.tests.size.with_commas()} tests, {suite.step_count().with_commas()} steps")
+  results = suite.tests.map(case => {
+    var state = 0
+    case.inputs.map(input => {
+      (next, output) = step(state, input)
+      state = next
+      output
+    })
+  })
+
+  suite.step_count() > 0 and suite.first_mismatch(results) is none
+}
+
+fn is_refused(inputs: [Int], step: pure fn(Int, Int) -> (Int, Bool), extra_states: Size) -> Bool {
+  model = conformance.explore(0, inputs, step)
+  _ = model.suite(extra_states, max_steps: 10_000_000) catch _ { return true }
+  false
+}
+
+fn main() {
+  timed("a million states that minimise to ten", () => {
+    model = conformance.explore(
+      0,
+      [0, 1],
+      (state, amount) => ((state + amount) % 1_000_000, state % 10 == 0),
+    )
+    model.explored_state_count == 1_000_000 and model.state_count() == 10
+  })
+
+  timed(
+    "50,000 scrambled states",
+    () => is_sound([0, 1, 2, 3], (x, y) => scramble(x, y, 50_000), 0),
+  )
+  timed(
+    "20 scrambled states and 6 extra",
+    () => is_sound([0, 1, 2, 3], (x, y) => scramble(x, y, 20), 6),
+  )
+  timed("a counter to 2,000", () => is_sound([0, 1], (x, y) => count(x, y, 2000), 0))
+  timed("a clock of 10,000 ticks", () => is_sound([1], (x, y) => count(x, y, 10_000), 0))
+  timed("100 inputs", () => is_sound(List.filled_by(100, i => i), (x, y) => guess(x, y, 100), 0))
+  timed(
+    "refusing a counter to 500,000",
+    () => is_refused([0, 1], (x, y) => count(x, y, 500_000), 0),
+  )
+  timed(
+    "refusing 500,000 scrambled states",
+    () => is_refused([0, 1], (x, y) => scramble(x, y, 500_000), 0),
+  )
+}
