@@ -18,12 +18,85 @@ pub fn Machine.size(self) -> Size { @rows.size }
 
 // Returns the output for each input of the word, starting in the state `from`.
 pub fn Machine.run(self, from: Size, word: [Size]) -> List<Size> {
+  claim result == @outputs(from, word)
+
   var state = from, outputs = List<Size>()
-  for input in word {
+  for at, input in word {
+    invariant state == @state_after(from, word[..at]) and outputs == @outputs(from, word[..at])
+
     transition = @rows[state][input]
     outputs.push(transition.output)
     state = transition.target
   }
 
   outputs
+}
+
+// The claims are written in terms of these definitions, which are never compiled.
+
+// So that a claim can speak of every word, an input that the machine doesn't have resets it.
+pub spec fn Machine.transition(self, state: Int, input: Int) -> Transition {
+  claim result.target < @rows.size
+
+  is_known = 0 <= state < @rows.size and 0 <= input < @input_count
+  if is_known { @rows[state][input] } else { Transition { target: start_state, output: 0 } }
+}
+
+pub spec fn Machine.state_after(self, from: Int, word: [Size]) -> Int {
+  claim if 0 <= from < @rows.size { 0 <= result < @rows.size }
+
+  last = word.last() else return from
+  @transition(@state_after(from, word[..word.size - 1]), last).target
+}
+
+pub spec fn Machine.outputs(self, from: Int, word: [Size]) -> [Size] {
+  claim result.size == word.size
+
+  last = word.last() else return []
+  before = word[..word.size - 1]
+  @outputs(from, before) + [@transition(@state_after(from, before), last).output]
+}
+
+// Whether two machines give the same outputs for a word, from their starting states.
+pub spec fn Machine.agrees_on(self, other: Machine, word: [Size]) -> Bool {
+  @outputs(start_state, word) == other.outputs(start_state, word)
+}
+
+pub spec fn Machine.behaves_like(self, other: Machine) -> Bool {
+  every word: Word { @agrees_on(other, word) }
+}
+
+pub proof fn runs_in_two_parts(machine: Machine, from: Int, first: [Size], second: [Size]) {
+  spec middle = machine.state_after(from, first)
+
+  claim machine.outputs(from, first + second)
+    == machine.outputs(from, first) + machine.outputs(middle, second)
+  claim machine.state_after(from, first + second) == machine.state_after(middle, second)
+
+  if second.size > 0 {
+    runs_in_two_parts(machine, from, first, second[..second.size - 1])
+    prove (first + second)[..first.size + second.size - 1] == first + second[..second.size - 1]
+  }
+}
+
+// If two machines' outputs are the same for a word, they're the same for each part of it.
+pub proof fn same_outputs_in_parts(
+  a: Machine,
+  a_from: Int,
+  b: Machine,
+  b_from: Int,
+  first: [Size],
+  second: [Size],
+) {
+  require a.outputs(a_from, first + second) == b.outputs(b_from, first + second)
+
+  claim a.outputs(a_from, first) == b.outputs(b_from, first)
+  claim a.outputs(a.state_after(a_from, first), second)
+    == b.outputs(b.state_after(b_from, first), second)
+
+  runs_in_two_parts(a, a_from, first, second)
+  runs_in_two_parts(b, b_from, first, second)
+  prove a.outputs(a_from, first) == a.outputs(a_from, first + second)[..first.size]
+  prove a.outputs(a.state_after(a_from, first), second)
+    == a.outputs(a_from, first + second)[first.size..]
 }
