@@ -66,6 +66,21 @@ pub spec fn Machine.behaves_like(self, other: Machine) -> Bool {
   every word: Word { @agrees_on(other, word) }
 }
 
+// Whether two states give different outputs within the first `size` inputs of a word.
+pub spec fn Machine.differ_within(self, a: Int, b: Int, word: [Size], size: Int) -> Bool {
+  size <= word.size and any at in 0..size { @outputs(a, word)[at] != @outputs(b, word)[at] }
+}
+
+pub proof fn output_at(machine: Machine, from: Int, word: [Size], at: Int) {
+  require 0 <= at < word.size
+
+  claim machine.outputs(from, word)[at]
+    == machine.transition(machine.state_after(from, word[..at]), word[at]).output
+
+  runs_in_two_parts(machine, from, word[..at + 1], word[at + 1..])
+  prove word[..at + 1] + word[at + 1..] == word
+}
+
 pub proof fn runs_in_two_parts(machine: Machine, from: Int, first: [Size], second: [Size]) {
   spec middle = machine.state_after(from, first)
 
