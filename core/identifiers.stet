@@ -13,6 +13,12 @@ pub data Identifiers {
   by_state: List<List<Prefix>>,
 }
 
+// A state's prefixes, written out.
+pub spec fn Identifiers.spelled(self, state: Int) -> [Word] {
+  prefixes = @by_state.get(state) else return []
+  prefixes.map(prefix => (@words.get(prefix.word) else []).first_items(prefix.size))
+}
+
 // Whether one of a state's prefixes tells it from the other state.
 pub spec fn Identifiers.separate(self, machine: Machine, state: Int, other: Int) -> Bool {
   0 <= state < @by_state.size and any prefix in @by_state[state] {

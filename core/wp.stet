@@ -5,8 +5,10 @@
 // `extra_states + 1` further inputs. Those that use all of the further inputs are outer probes, and
 // only have to confirm their own state. The rest are inner probes, and get all of W.
 
+part wp_theorem
+
 import ./identifiers { Identifiers, identify }
-import ./machine { Machine, Word, start_state }
+import ./machine { Machine, Word, runs_in_two_parts, same_outputs_in_parts, start_state }
 import ./word_tree { Full, WordTree, root }
 
 // The probes are the first nodes of the tree, so a probe's position in its list is also its node.
