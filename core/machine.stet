@@ -71,6 +71,13 @@ pub spec fn Machine.differ_within(self, a: Int, b: Int, word: [Size], size: Int)
   size <= word.size and any at in 0..size { @outputs(a, word)[at] != @outputs(b, word)[at] }
 }
 
+pub proof fn one_more_input(machine: Machine, word: [Size], input: Size) {
+  claim machine.state_after(start_state, word + [input])
+    == machine.transition(machine.state_after(start_state, word), input).target
+
+  prove (word + [input])[..word.size] == word
+}
+
 pub proof fn output_at(machine: Machine, from: Int, word: [Size], at: Int) {
   require 0 <= at < word.size
 

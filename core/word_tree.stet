@@ -17,6 +17,7 @@ pub type WordTree {
   pub readonly words: ProofOnly<List<Word>>,
 }
   claim @words.size == @nodes.size and @nodes.size > 0 and @words[root].size == 0
+  claim @nodes[root].parent == root
   claim every at, node in @nodes {
     node.word_size == @words[at].size
       and (at == root or (node.parent < at and @words[at] == @words[node.parent] + [node.input]))

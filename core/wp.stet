@@ -8,15 +8,31 @@
 part wp_theorem
 
 import ./identifiers { Identifiers, identify }
-import ./machine { Machine, Word, runs_in_two_parts, same_outputs_in_parts, start_state }
+import ./machine {
+  Machine, Word, one_more_input, runs_in_two_parts, same_outputs_in_parts, start_state,
+}
 import ./word_tree { Full, WordTree, root }
 
 // The probes are the first nodes of the tree, so a probe's position in its list is also its node.
 // `further` counts its inputs beyond a state's shortest word.
 data Probe { state: Size, further: Size }
 
+// Whether any implementation within the allowance that passes these tests behaves like the model.
+pub spec fn expose_all_faults(tests: [Word], model: Machine, extra_states: Int) -> Bool {
+  every implementation: Machine {
+    if implementation.input_count == model.input_count
+        and implementation.size() <= model.size() + extra_states
+        and (every word in tests { implementation.agrees_on(model, word) }) {
+      implementation.behaves_like(model)
+    }
+  }
+}
+
 // Returns the inputs of each test. The machine has to be minimal, with every state reachable.
 pub fn generate(machine: Machine, extra_states: Size, max_steps: Size) -> List<Word> fails Full {
+  claim if succeeds { result.sum(word => word.size) <= max_steps }
+  claim if succeeds { expose_all_faults(result, machine, extra_states) }
+
   if is_plainly_too_large(machine, extra_states, max_steps) { fail Full {} }
 
   var tree = WordTree.new(max_steps)
@@ -28,8 +44,16 @@ pub fn generate(machine: Machine, extra_states: Size, max_steps: Size) -> List<W
   // probes are known to fit. It's also given up once it's too large to follow each branch of the
   // shortest words, since each of its words will need a test of its own there.
   identifiers = identify(machine, max_steps / branch_count) else fail Full {}
+  spec probe_words = tree.words
   check_states(probes, identifiers, extra_states, edit tree)
-  tree.longest_words()
+  proof more_words_keep_probes(machine, extra_states, probes, probe_words, tree.words)
+
+  tests = tree.longest_words()
+  proof longest_words_suffice(
+    Plan { model: machine, extra_states, probes, identifiers, words: tree.words },
+    tests,
+  )
+  tests
 }
 
 // Each outer probe needs a test of its own, with more than `extra_states` steps. Counting those
@@ -46,12 +70,40 @@ fn is_plainly_too_large(machine: Machine, extra_states: Size, max_steps: Size) -
 
 // Adds a shortest word for each state to an empty tree.
 fn reach_states(machine: Machine, edit tree: WordTree) -> List<Probe> fails Full {
+  proved require tree.words.size == 1
+
+  claim tree.max_steps == old tree.max_steps
+  claim if succeeds {
+    result.size == tree.words.size == machine.size()
+      and lead_to_their_states(machine, result, tree.words)
+      and begin_with_each_state(machine, result)
+  }
+
   var probes: List<Probe> = [Probe { state: start_state, further: 0 }]
   var reached = Set<Size>.of([start_state]), node: Size = root
   while node < probes.size {
+    invariant tree.max_steps == old tree.max_steps and probes.size == tree.words.size
+    invariant lead_to_their_states(machine, probes, tree.words)
+    invariant every at, probe in probes {
+      probe.further == 0
+        and reached.has(probe.state)
+        and every other in 0..at { probes[other].state != probe.state }
+    }
+
     for input in 0..machine.input_count {
+      invariant tree.max_steps == old tree.max_steps
+        and probes.size == tree.words.size
+        and node < probes.size
+      invariant lead_to_their_states(machine, probes, tree.words)
+      invariant every at, probe in probes {
+        probe.further == 0
+          and reached.has(probe.state)
+          and every other in 0..at { probes[other].state != probe.state }
+      }
+
       target = machine.rows[probes[node].state][input].target
       if reached.add(target) {
+        proof one_more_input(machine, tree.words[node], input)
         _ = tree.add_input(node, input)
         probes.push(Probe { state: target, further: 0 })
       }
@@ -71,11 +123,41 @@ fn extend_probes(
   edit probes: List<Probe>,
   edit tree: WordTree,
 ) fails Full {
+  proved require probes.size == tree.words.size == machine.size()
+  proved require lead_to_their_states(machine, probes, tree.words)
+    and begin_with_each_state(machine, probes)
+
+  claim tree.max_steps == old tree.max_steps
+  claim if succeeds {
+    lead_to_their_states(machine, probes, tree.words)
+      and begin_with_each_state(machine, probes)
+      and are_extended(machine, extra_states, probes, tree.words, probes.size)
+  }
+
   var node: Size = root
   while node < probes.size {
+    invariant tree.max_steps == old tree.max_steps
+      and probes.size == tree.words.size
+      and node <= probes.size
+    invariant lead_to_their_states(machine, probes, tree.words)
+      and begin_with_each_state(machine, probes)
+    invariant are_extended(machine, extra_states, probes, tree.words, node)
+      and rise_by_one(probes, tree)
+
     probe = probes[node]
     if probe.further <= extra_states {
       for input in 0..machine.input_count {
+        invariant tree.max_steps == old tree.max_steps
+          and probes.size == tree.words.size
+          and node < probes.size
+        invariant lead_to_their_states(machine, probes, tree.words)
+          and begin_with_each_state(machine, probes)
+        invariant are_extended(machine, extra_states, probes, tree.words, node)
+          and rise_by_one(probes, tree)
+        invariant probes[node] == probe
+          and every done in 0..input { has_child(probes, tree.words, node, done) }
+
+        proof one_more_input(machine, tree.words[node], input)
         is_new = tree.add_input(node, input) == probes.size
         if is_new {
           probes.push(Probe {
@@ -92,13 +174,66 @@ fn extend_probes(
 
 fn check_states(probes: [Probe], identifiers: Identifiers, extra_states: Size, edit tree: WordTree)
     fails Full {
+  proved require probes.size <= tree.words.size
+
+  claim tree.grew_from(old tree)
+  claim if succeeds {
+    are_checked(identifiers, extra_states, probes, tree.words, probes.size)
+  }
+
   for node, probe in probes {
+    invariant tree.grew_from(old tree)
+      and are_checked(identifiers, extra_states, probes, tree.words, node)
+
+    spec before = tree
     if probe.further <= extra_states {
-      for word in identifiers.words { tree.add_suffix(node, word) }
+      add_all_of_w(identifiers, node, edit tree)
     } else {
-      for prefix in identifiers.by_state[probe.state] {
-        tree.add_suffix(node, identifiers.words[prefix.word][..prefix.size])
-      }
+      add_prefixes(identifiers, probe.state, node, edit tree)
     }
+
+    prove every word in before.words { tree.words.has(word) }
+  }
+}
+
+fn add_all_of_w(identifiers: Identifiers, node: Size, edit tree: WordTree) fails Full {
+  proved require node < tree.words.size
+
+  claim tree.grew_from(old tree)
+  claim if succeeds {
+    every suffix in identifiers.words { tree.words.has(tree.words[node] + suffix) }
+  }
+
+  for at, word in identifiers.words {
+    invariant tree.grew_from(old tree)
+    invariant every suffix in identifiers.words[..at] { tree.words.has(tree.words[node] + suffix) }
+
+    tree.add_suffix(node, word)
+  }
+}
+
+fn add_prefixes(identifiers: Identifiers, state: Size, node: Size, edit tree: WordTree) fails Full {
+  proved require node < tree.words.size
+
+  claim tree.grew_from(old tree)
+  claim if succeeds {
+    every suffix in identifiers.spelled(state) { tree.words.has(tree.words[node] + suffix) }
+  }
+
+  for at, prefix in identifiers.by_state[state] {
+    invariant tree.grew_from(old tree)
+    invariant every done in 0..at {
+      tree.words.has(tree.words[node] + identifiers.spelled(state)[done])
+    }
+
+    tree.add_suffix(node, identifiers.words[prefix.word][..prefix.size])
+  }
+}
+
+// Whether each probe has at most one more further input than the probe that it extends.
+spec fn rise_by_one(probes: [Probe], tree: WordTree) -> Bool {
+  every node, probe in probes {
+    0 <= tree.parent_of(node) < probes.size
+      and probe.further <= probes[tree.parent_of(node)].further + 1
   }
 }

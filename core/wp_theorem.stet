@@ -112,8 +112,57 @@ spec fn Trial.is_settled(self, level: Int) -> Bool {
   }
 }
 
+// Tests that have all of a complete plan's words as prefixes can stand in for it.
+proof fn longest_words_suffice(plan: Plan, tests: [Word]) {
+  require plan.is_complete(), plan.extra_states >= 0
+  require every word in plan.words {
+    word.size == 0 or any longest in tests { word.is_prefix_of(longest) }
+  }
+
+  claim expose_all_faults(tests, plan.model, plan.extra_states)
+
+  prove every implementation: Machine {
+    if implementation.input_count == plan.model.input_count
+        and implementation.size() <= plan.model.size() + plan.extra_states
+        and (every word in tests { implementation.agrees_on(plan.model, word) }) {
+      implementation.behaves_like(plan.model)
+    }
+  } by {
+    prove every planned in plan.words { implementation.agrees_on(plan.model, planned) } by {
+      if tests.first_where(longest => planned.is_prefix_of(longest)) is some(longest) {
+        prove planned + longest[planned.size..] == longest
+        same_outputs_in_parts(
+          implementation,
+          start_state,
+          plan.model,
+          start_state,
+          planned,
+          longest[planned.size..],
+        )
+      }
+    }
+
+    passing_means_alike(Trial { plan, implementation })
+  }
+}
+
+proof fn more_words_keep_probes(
+  model: Machine,
+  extra_states: Int,
+  probes: [Probe],
+  before: [Word],
+  after: [Word],
+) {
+  require before.size <= after.size, every node, word in before { after[node] == word }
+  require lead_to_their_states(model, probes, before),
+    are_extended(model, extra_states, probes, before, probes.size)
+
+  claim lead_to_their_states(model, probes, after)
+    and are_extended(model, extra_states, probes, after, probes.size)
+}
+
 // The theorem.
-pub proof fn passing_means_alike(trial: Trial) {
+proof fn passing_means_alike(trial: Trial) {
   require trial.is_passed()
 
   claim trial.implementation.behaves_like(trial.plan.model)
