@@ -33,7 +33,32 @@ pub fn Suite.first_mismatch<Input: Owned + Copy, Output: Owned + Copy + Equal>(
   self,
   results: [List<Output>],
 ) -> Mismatch<Input, Output>? {
+  claim (result is none) == (results == @tests.map(case => case.expected))
+  claim if result is some(found) {
+    found.test_index <= min(@tests.size, results.size)
+      and every earlier in 0..found.test_index { results[earlier] == @tests[earlier].expected }
+  }
+
+  claim if result is some(found) {
+    if found.test_index == @tests.size {
+      found.difference is :extra_result and results.size > @tests.size
+    } else if found.test_index == results.size {
+      found.difference is :missing_result
+    } else {
+      case = @tests[found.test_index]
+      is_first_difference(
+        case.expected,
+        results[found.test_index],
+        found.step_index,
+        found.difference,
+      )
+    }
+  }
+
   for test_index, case in @tests {
+    invariant test_index <= results.size
+    invariant every earlier in 0..test_index { results[earlier] == @tests[earlier].expected }
+
     outputs = results.get(test_index)
       else return Mismatch { test_index, step_index: 0, inputs: [], difference: :missing_result }
 
@@ -51,12 +76,37 @@ fn first_difference<Output: Owned + Copy + Equal>(
   expected: [Output],
   actual: [Output],
 ) -> (Size, Difference<Output>)? {
+  claim (result is none) == (expected == actual)
+  claim if result is some((at, difference)) {
+    is_first_difference(expected, actual, at, difference)
+  }
+
   for at, wanted in expected {
+    invariant at <= actual.size and expected[..at] == actual[..at]
+
     given = actual.get(at) else return (at, :missing_output(wanted))
     if given != wanted { return (at, :wrong_output(wanted, given)) }
   }
 
   (expected.size, :extra_output(try actual.get(expected.size)))
+}
+
+// Whether the outputs are the same before `at`, and differ there in just that way.
+spec fn is_first_difference<Output: Owned + Equal>(
+  expected: [Output],
+  actual: [Output],
+  at: Int,
+  difference: Difference<Output>,
+) -> Bool {
+  0 <= at <= min(expected.size, actual.size)
+    and expected[..at] == actual[..at]
+    and match difference {
+      :wrong_output(wanted, given) =>
+        expected.get(at) == wanted and actual.get(at) == given and wanted != given
+      :missing_output(wanted) => expected.get(at) == wanted and at == actual.size
+      :extra_output(given) => actual.get(at) == given and at == expected.size
+      :missing_result | :extra_result => false
+    }
 }
 
 pub Mismatch<Input: Owned + Shown, Output: Owned + Shown> is Shown {
