@@ -14,7 +14,11 @@ pub data Machine { input_count: Size, rows: List<List<Transition>> }
 
 pub const start_state = 0
 
-pub fn Machine.size(self) -> Size { @rows.size }
+pub fn Machine.size(self) -> Size {
+  claim result == @rows.size
+
+  @rows.size
+}
 
 // Returns the output for each input of the word, starting in the state `from`.
 pub fn Machine.run(self, from: Size, word: [Size]) -> List<Size> {

@@ -22,6 +22,14 @@ test "a turnstile gets the suite that's worked out by hand" {
   ]
 }
 
+// W is [1, 1], but a single 1 is enough to recognise the last state, which [1, 1, 0] leads to.
+test "a transition is only followed by what its own state needs" {
+  model = explore(0, [0, 1], (count, amount) => ((count + amount) % 3, count + amount == 3))
+  suite = model.suite(extra_states: 0, max_steps: 100)
+  expect suite.tests.map(case => case.inputs).sorted()
+    == [[0, 1, 1], [1, 0, 1, 1], [1, 1, 0, 1], [1, 1, 1, 1, 1]]
+}
+
 test "an input that's listed twice adds no tests" {
   model = explore(false, [Action.coin, :push, :coin], turnstile)
   expect model.suite(extra_states: 0, max_steps: 100).step_count() == 8
