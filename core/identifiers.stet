@@ -46,7 +46,6 @@ pub fn identify(machine: Machine, max_inputs: Size) -> Identifiers? {
   // States that the words so far leave alike form a group, and all name one of them as its leader.
   var leaders = List.filled(machine.size(), Size(0)), input_count = 0
   while not are_all_alone(leaders) {
-    invariant leaders.size == machine.size() and identifiers.by_state.size == machine.size()
     invariant every a in 0..leaders.size {
       every b in 0..leaders.size {
         leaders[a] == leaders[b] or identifiers.separate(machine, a, b)
@@ -83,16 +82,6 @@ fn Identifiers.add(edit self, machine: Machine, take word: Word, needed: [Size])
   }
 
   for state, size in needed {
-    invariant @by_state.size == needed.size
-    invariant every a, prefixes in @by_state {
-      prefixes
-        == if a < state and needed[a] > 0 {
-          old @by_state[a] + [Prefix { word: @words.size, size: needed[a] }]
-        } else {
-          old @by_state[a]
-        }
-    }
-
     if size > 0 { @by_state[state].push(Prefix { word: @words.size, size }) }
   }
 
@@ -185,7 +174,6 @@ fn split_by_outputs(outputs: [Size], edit leaders: List<Size>) -> List<Bool> {
   was_split = leaders.map(leader => is_mixed[leader])
   var new_leaders = Map<(Size, Size), Size>()
   for state in 0..leaders.size {
-    invariant leaders.size == old leaders.size
     invariant every a, leader in leaders {
       if a < state and was_split[a] {
         new_leaders.get((old leaders[a], outputs[a])) == leader

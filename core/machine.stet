@@ -78,8 +78,6 @@ pub spec fn Machine.differ_within(self, a: Int, b: Int, word: [Size], size: Int)
 pub proof fn one_more_input(machine: Machine, word: [Size], input: Size) {
   claim machine.state_after(start_state, word + [input])
     == machine.transition(machine.state_after(start_state, word), input).target
-
-  prove (word + [input])[..word.size] == word
 }
 
 pub proof fn output_at(machine: Machine, from: Int, word: [Size], at: Int) {
@@ -87,9 +85,6 @@ pub proof fn output_at(machine: Machine, from: Int, word: [Size], at: Int) {
 
   claim machine.outputs(from, word)[at]
     == machine.transition(machine.state_after(from, word[..at]), word[at]).output
-
-  runs_in_two_parts(machine, from, word[..at + 1], word[at + 1..])
-  prove word[..at + 1] + word[at + 1..] == word
 }
 
 pub proof fn runs_in_two_parts(machine: Machine, from: Int, first: [Size], second: [Size]) {
@@ -101,7 +96,6 @@ pub proof fn runs_in_two_parts(machine: Machine, from: Int, first: [Size], secon
 
   if second.size > 0 {
     runs_in_two_parts(machine, from, first, second[..second.size - 1])
-    prove (first + second)[..first.size + second.size - 1] == first + second[..second.size - 1]
   }
 }
 
@@ -122,7 +116,4 @@ pub proof fn same_outputs_in_parts(
 
   runs_in_two_parts(a, a_from, first, second)
   runs_in_two_parts(b, b_from, first, second)
-  prove a.outputs(a_from, first) == a.outputs(a_from, first + second)[..first.size]
-  prove a.outputs(a.state_after(a_from, first), second)
-    == a.outputs(a_from, first + second)[first.size..]
 }

@@ -56,9 +56,6 @@ pub fn Suite.first_mismatch<Input: Owned + Copy, Output: Owned + Copy + Equal>(
   }
 
   for test_index, case in @tests {
-    invariant test_index <= results.size
-    invariant every earlier in 0..test_index { results[earlier] == @tests[earlier].expected }
-
     outputs = results.get(test_index)
       else return Mismatch { test_index, step_index: 0, inputs: [], difference: :missing_result }
 
@@ -82,8 +79,6 @@ fn first_difference<Output: Owned + Copy + Equal>(
   }
 
   for at, wanted in expected {
-    invariant at <= actual.size and expected[..at] == actual[..at]
-
     given = actual.get(at) else return (at, :missing_output(wanted))
     if given != wanted { return (at, :wrong_output(wanted, given)) }
   }

@@ -100,7 +100,6 @@ pub fn WordTree.add_suffix(edit self, node: Size, suffix: [Size]) fails Full {
 
   var last = node
   for at, input in suffix {
-    invariant @grew_from(old self)
     invariant last < @words.size and @words[last] == old @words[node] + suffix[..at]
 
     last = @add_input(last, input)
@@ -138,7 +137,6 @@ fn WordTree.spell(self, node: Size) -> Word {
 
   var word = List.filled(@nodes[node].word_size, Size(0)), ancestor = node
   for at in reverse 0..word.size {
-    invariant word.size == @words[node].size and ancestor < @nodes.size
     invariant @words[ancestor] == @words[node][..at] and word[at..] == @words[node][at..]
 
     word[at] = @nodes[ancestor].input

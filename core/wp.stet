@@ -139,8 +139,8 @@ fn extend_probes(
     invariant tree.max_steps == old tree.max_steps
       and probes.size == tree.words.size
       and node <= probes.size
-    invariant lead_to_their_states(machine, probes, tree.words)
-      and begin_with_each_state(machine, probes)
+
+    // Each inner probe before this one has been followed by every input.
     invariant are_extended(machine, extra_states, probes, tree.words, node)
       and rise_by_one(probes, tree)
 
@@ -157,7 +157,6 @@ fn extend_probes(
         invariant probes[node] == probe
           and every done in 0..input { has_child(probes, tree.words, node, done) }
 
-        proof one_more_input(machine, tree.words[node], input)
         is_new = tree.add_input(node, input) == probes.size
         if is_new {
           probes.push(Probe {
@@ -204,12 +203,7 @@ fn add_all_of_w(identifiers: Identifiers, node: Size, edit tree: WordTree) fails
     every suffix in identifiers.words { tree.words.has(tree.words[node] + suffix) }
   }
 
-  for at, word in identifiers.words {
-    invariant tree.grew_from(old tree)
-    invariant every suffix in identifiers.words[..at] { tree.words.has(tree.words[node] + suffix) }
-
-    tree.add_suffix(node, word)
-  }
+  for word in identifiers.words { tree.add_suffix(node, word) }
 }
 
 fn add_prefixes(identifiers: Identifiers, state: Size, node: Size, edit tree: WordTree) fails Full {

@@ -130,7 +130,6 @@ proof fn longest_words_suffice(plan: Plan, tests: [Word]) {
   } by {
     prove every planned in plan.words { implementation.agrees_on(plan.model, planned) } by {
       if tests.first_where(longest => planned.is_prefix_of(longest)) is some(longest) {
-        prove planned + longest[planned.size..] == longest
         same_outputs_in_parts(
           implementation,
           start_state,
@@ -199,6 +198,9 @@ proof fn same_place_same_state(trial: Trial, inner: Int, node: Int) {
       }
     } by {
       spec word = plan.identifiers.words[prefix.word]
+
+      // The inner probe was followed by the whole word, and the other by at least this prefix of
+      // it.
       answers_as_its_state(trial, inner, word, prefix.size)
       if plan.probes[node].further <= plan.extra_states {
         answers_as_its_state(trial, node, word, prefix.size)
@@ -231,7 +233,6 @@ proof fn answers_as_its_state(trial: Trial, node: Int, suffix: [Size], size: Int
     plan.words[node],
     suffix,
   )
-  prove suffix[..size] + suffix[size..] == suffix
   same_outputs_in_parts(
     trial.implementation,
     trial.place(node),
@@ -246,11 +247,6 @@ proof fn same_start_no_difference(model: Machine, a: Int, b: Int, word: [Size], 
   require 0 <= size <= word.size, model.outputs(a, word[..size]) == model.outputs(b, word[..size])
 
   claim not model.differ_within(a, b, word, size)
-
-  prove word[..size] + word[size..] == word
-
-  runs_in_two_parts(model, a, word[..size], word[size..])
-  runs_in_two_parts(model, b, word[..size], word[size..])
 }
 
 // Step 2.
@@ -267,7 +263,6 @@ proof fn a_place_for_each_state(trial: Trial) {
   }
 
   spec firsts = range_list(0, size).map(node => trial.place(node))
-  prove every node in 0..size { trial.reaches(0, trial.place(node)) }
   prove every place in firsts { trial.places(0).has(place) } by { is_among_places(trial, 0, place) }
   no_more_than(firsts, trial.places(0))
 }
@@ -337,7 +332,6 @@ proof fn stays_in_step(trial: Trial, level: Int, word: [Size]) {
     trial.implementation.state_after(start_state, word),
   )
 
-  starts_in_step(trial, level)
   if word.last() is some(input) {
     spec before = word[..word.size - 1]
     stays_in_step(trial, level, before)
@@ -351,14 +345,6 @@ proof fn stays_in_step(trial: Trial, level: Int, word: [Size]) {
   }
 }
 
-proof fn starts_in_step(trial: Trial, level: Int) {
-  require trial.is_passed(), level >= 0
-
-  claim trial.pairs(level, start_state, start_state)
-
-  prove trial.place(root) == start_state and trial.plan.probes[root].state == start_state
-}
-
 proof fn takes_one_step(trial: Trial, level: Int, state: Int, place: Int, input: Size) {
   spec plan = trial.plan
   spec wanted = plan.model.transition(state, input)
@@ -369,7 +355,6 @@ proof fn takes_one_step(trial: Trial, level: Int, state: Int, place: Int, input:
 
   claim given.output == wanted.output and trial.pairs(level, wanted.target, given.target)
 
-  starts_in_step(trial, level)
   if input < plan.model.input_count {
     nodes = range_list(0, plan.probes.size)
     node = nodes.first_where(
@@ -382,7 +367,6 @@ proof fn takes_one_step(trial: Trial, level: Int, state: Int, place: Int, input:
       n => plan.words[n] == plan.words[node] + [input] and plan.probes[n].further <= level + 1
     ) else return
     prove trial.implementation.agrees_on(plan.model, plan.words[child])
-    prove plan.words[child][..plan.words[child].size - 1] == plan.words[node]
     prove given.output == wanted.output
     prove trial.place(child) == given.target and plan.probes[child].state == wanted.target
     prove trial.reaches(level + 1, given.target)
