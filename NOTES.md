@@ -10,3 +10,10 @@
 3. The minimised model behaves just like the one that I wrote, and no two of its states behave alike.
 4. I get a complete suite within my size limit, or a refusal. I never get part of a suite, and a suite that fits is never refused.
 5. My results pass only if they are exactly the expected ones. Otherwise I'm told the first place where they differ.
+
+## Other rules
+- The same model, inputs and allowance always give the same suite, in the same order. So results can be brought back to a suite that's generated again.
+- An input that's listed twice counts once.
+- A model with no inputs has an empty suite.
+- `max_states` counts the reachable states before any are merged.
+- If the results stop early, a wrong output among them is reported ahead of the tests that have no result.
