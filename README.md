@@ -57,7 +57,7 @@ It prints `test 3, after [coin, coin, push, push]: expected false, but got true`
 Count the allowance from `state_count()`, and not from the states that you wrote, since there may be fewer.
 
 ## Size and speed
-Each extra state multiplies the suite by about the number of inputs. With four inputs, 20 states and 6 extra take 7 million steps, and 50,000 states with none extra take 14 million. Each is written in about a second or less, in a few hundred MB. A million states are explored and minimised in under a second.
+Each extra state multiplies the suite by about the number of inputs. With four inputs, 20 states and 6 extra take 7 million steps, and 50,000 states with none extra take 14 million. Each is written in about a second or less, in a few hundred MB. A counter with a million states is explored and minimised in under a second.
 
 Time grows with the square of the states if it takes a long run of inputs to tell them apart, as in a counter. The suite then does too, unless the model has only one input. Such a model takes two seconds at 10,000 states.
 
