@@ -55,6 +55,17 @@ pub fn Suite.first_mismatch<Input: Owned + Copy, Output: Owned + Copy + Equal>(
     }
   }
 
+  // The inputs to replay are that test's own, as far as the step that differs. An extra output
+  // comes after all of them, and a missing or extra result has none.
+  claim if result is some(found) {
+    if found.test_index < min(@tests.size, results.size) {
+      inputs = @tests[found.test_index].inputs
+      identical(found.inputs[..], inputs[..min(found.step_index + 1, inputs.size)])
+    } else {
+      found.inputs.is_empty() and found.step_index == 0
+    }
+  }
+
   for test_index, case in @tests {
     outputs = results.get(test_index)
       else return Mismatch { test_index, step_index: 0, inputs: [], difference: :missing_result }

@@ -1,4 +1,5 @@
-import conformance { Mismatch, Suite, Test }
+import conformance { Mismatch, Suite, Test, explore }
+import ./machines { Recipe }
 
 type Letter = a | b | c
 
@@ -40,4 +41,22 @@ test "only the expected results pass" (expected: List<List<Bool>>, results: List
   suite = Suite { tests: expected.map(outputs => Test { inputs: outputs, expected: outputs }) }
   expect suite.first_mismatch(expected) is none
   expect (suite.first_mismatch(results) is none) == (results == expected)
+}
+
+type ExtraStates = Int where 0 <= it <= 1
+
+test "replaying a mismatch's inputs shows the fault at the last of them, and no sooner" (
+  recipe: Recipe,
+  seed: u32,
+  extra_states: ExtraStates,
+) {
+  (written, other) = (recipe.table(), Recipe { ..recipe, seed }.table())
+  model = explore(0, written.inputs(), (state, input) => written.step(state, input))
+  suite = model.suite(extra_states, max_steps: 1_000_000)
+  mismatch = suite.first_mismatch(suite.tests.map(case => other.run(case.inputs))) else return
+
+  (expected, actual) = (written.run(mismatch.inputs), other.run(mismatch.inputs))
+  at = mismatch.step_index
+  expect mismatch.inputs.size == at + 1 and expected[..at] == actual[..at]
+  expect mismatch.difference == :wrong_output(expected[at], actual[at])
 }
