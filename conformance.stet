@@ -5,6 +5,7 @@ pub module
 import ./core/machine { Machine, Transition, start_state }
 import ./core/minimise { minimise }
 import ./core/numbering { Numbering }
+import ./core/stepping { are_rows_of, is_row_of, is_table_of }
 import ./core/suite
 import ./core/wp
 
@@ -21,6 +22,21 @@ pub type Model<Input: Owned, Output: Owned> {
   machine: Machine,
   // How many states can be reached from the start.
   pub readonly explored_state_count: Size,
+}
+
+// Whether the model behaves like a table that has just what a step function does, in each state
+// that it can reach from `start`.
+internal spec fn Model.is_made_from<Input: Owned, Output: Owned + Equal, State: Owned + Equal>(
+  self,
+  start: State,
+  step: pure fn(State, Input) -> (State, Output),
+) -> Bool {
+  any explored: Machine {
+    any states: List<State> {
+      @machine.behaves_like(explored)
+        and is_table_of(explored, start, states, @inputs, @outputs, step)
+    }
+  }
 }
 
 pub data TooManyStates { max_states: Size }
@@ -60,7 +76,16 @@ pub fn explore<State: Key + Copy + Owned, Input: Key + Copy + Owned, Output: Key
   step: pure fn(State, Input) -> (State, Output),
   max_states: Size? = none,
 ) -> Model<Input, Output> fails TooManyStates {
-  tabulate(start, Set.of(inputs).into_list(), Set<State>(), Set<Output>(), max_states, step)
+  claim if succeeds {
+    every input: Input { result.inputs.has(input) == inputs.has(input) }
+  }
+
+  claim if succeeds { result.is_made_from(start, step) }
+
+  alphabet = Set.of(inputs).into_list()
+  var states = Set<State>(), outputs = Set<Output>()
+  explored = tabulate(start, alphabet, edit states, edit outputs, max_states, step)
+  minimal_model(explored, alphabet, outputs.into_list())
 }
 
 // The same as `explore`, for types that have `==` but can't be hashed, such as those that hold a
@@ -72,35 +97,58 @@ pub fn explore_by_equality<State: Equal + Copy + Owned, Input: Equal + Copy + Ow
   step: pure fn(State, Input) -> (State, Output),
   max_states: Size? = none,
 ) -> Model<Input, Output> fails TooManyStates | NotEqualToItself {
+  claim if succeeds {
+    every input: Input { result.inputs.has(input) == inputs.has(input) }
+  }
+
+  claim if succeeds { result.is_made_from(start, step) }
+
   var alphabet = List<Input>()
   for input in inputs { _ = alphabet.number_of(input) }
-  tabulate(start, alphabet, List<State>(), List<Output>(), max_states, (state, input) => {
+  var states = List<State>(), outputs = List<Output>()
+  explored = tabulate(start, alphabet, edit states, edit outputs, max_states, (state, input) => {
     // Such a state would be new each time that it was reached, and such an output could never pass.
     outcome = step(state, input)
     if outcome != outcome { fail NotEqualToItself {} }
     outcome
   })
+
+  minimal_model(explored, alphabet, outputs)
 }
 
-// The two numberings have to start empty.
-fn tabulate<State: Owned, Input: Owned, Output: Owned, States: Numbering<State>, Outputs: Numbering<Output>, E>(
+fn tabulate<State: Owned + Equal, Input: Owned, Output: Owned + Equal, States: Numbering<State>, Outputs: Numbering<Output>, E>(
   start: State,
-  take inputs: List<Input>,
-  take states: States,
-  take outputs: Outputs,
+  inputs: [Input],
+  edit states: States,
+  edit outputs: Outputs,
   max_states: Size?,
   step: fn(State, Input) -> (State, Output) fails E,
-) -> Model<Input, Output> fails TooManyStates | E {
+) -> Machine fails TooManyStates | E {
+  proved require states.values().size == 0
+  claim if succeeds {
+    is_table_of(result, start, states.values(), inputs, outputs.values(), step)
+  }
+
   var rows = List<List<Transition>>()
   _ = states.number_of(start)
   while rows.size < states.seen_count() {
+    invariant are_rows_of(rows, states.values(), inputs, outputs.values(), step)
+    invariant states.values().size > 0 and identical(states.values()[0], start)
+
     if max_states is some(limit) and states.seen_count() > limit {
       fail TooManyStates { max_states: limit }
     }
 
     state = states.numbered(rows.size)
     var row = List<Transition>()
-    for input in inputs {
+    for at, input in inputs {
+      invariant are_rows_of(rows, states.values(), inputs, outputs.values(), step)
+      invariant rows.size < states.values().size
+        and identical(states.values()[0], start)
+        and identical(states.values()[rows.size], state)
+      invariant row.size == at
+        and is_row_of(row, state, states.values(), inputs, outputs.values(), step)
+
       (next, output) = step(state, input)
       row.push(Transition { target: states.number_of(next), output: outputs.number_of(output) })
     }
@@ -108,13 +156,15 @@ fn tabulate<State: Owned, Input: Owned, Output: Owned, States: Numbering<State>,
     rows.push(row)
   }
 
-  explored = Machine { input_count: inputs.size, rows }
-  Model {
-    inputs,
-    outputs: outputs.into_values(),
-    machine: minimise(explored),
-    explored_state_count: explored.size(),
-  }
+  Machine { input_count: inputs.size, rows }
+}
+
+fn minimal_model<Input: Owned, Output: Owned>(
+  explored: Machine,
+  take inputs: List<Input>,
+  take outputs: List<Output>,
+) -> Model<Input, Output> {
+  Model { inputs, outputs, machine: minimise(explored), explored_state_count: explored.size() }
 }
 
 // How many states are left once those that behave alike have been merged.

@@ -1,15 +1,28 @@
 // Gives each different value a number, in the order that they're first seen.
 
-pub trait Numbering<T> {
+pub trait Numbering<T: Equal> {
+  // The values so far, each at its number.
+  spec values(self) -> [T]
+
   // Returns the value's number, which is a new one if it hasn't been seen before.
   number_of(edit self, value: T) -> Size
+    claim if result < (old self).values().size {
+      identical(@values(), (old self).values()) and @values()[result] == value
+    } else {
+      identical(@values(), (old self).values() + [value]) and result == (old self).values().size
+    }
+
   numbered(self, number: Size) -> T
+    claim number < @values().size and identical(result, @values()[number])
+
   seen_count(self) -> Size
-  into_values(take self) -> List<T>
+    claim result == @values().size
 }
 
 // Finds a value by its hash.
 pub Set<T: Key + Copy + Owned> is Numbering<T> {
+  spec fn values(self) -> [T] { @items().map(entry => entry.key) }
+
   fn number_of(edit self, value: T) -> Size {
     if @position(value) is some(number) { return number }
     @add(value)
@@ -18,11 +31,12 @@ pub Set<T: Key + Copy + Owned> is Numbering<T> {
 
   fn numbered(self, number: Size) -> T { @key_at(number) }
   fn seen_count(self) -> Size { @size }
-  fn into_values(take self) -> List<T> { @into_list() }
 }
 
 // Finds a value by comparing it with each of the others.
 pub List<T: Equal + Copy + Owned> is Numbering<T> {
+  spec fn values(self) -> [T] { self }
+
   fn number_of(edit self, value: T) -> Size {
     if @find(value) is some(number) { return number }
     @push(value)
@@ -31,5 +45,4 @@ pub List<T: Equal + Copy + Owned> is Numbering<T> {
 
   fn numbered(self, number: Size) -> T { self[number] }
   fn seen_count(self) -> Size { @size }
-  fn into_values(take self) -> List<T> { self }
 }
