@@ -5,7 +5,7 @@ pub module
 import ./core/machine { Machine, Transition, start_state }
 import ./core/minimise { minimise }
 import ./core/numbering { Numbering }
-import ./core/stepping { are_rows_of, is_row_of, is_table_of }
+import ./core/stepping { are_below, are_rows_of, is_row_of, is_table_of, picked }
 import ./core/suite
 import ./core/wp
 
@@ -17,9 +17,9 @@ pub type Difference<Output: Owned> = suite.Difference<Output>
 // A state machine that has been explored and minimised.
 pub type Model<Input: Owned, Output: Owned> {
   // The machine's inputs and outputs are positions in these lists.
-  inputs: List<Input>,
-  outputs: List<Output>,
-  machine: Machine,
+  internal readonly inputs: List<Input>,
+  internal readonly outputs: List<Output>,
+  internal readonly machine: Machine,
   // How many states can be reached from the start.
   pub readonly explored_state_count: Size,
 }
@@ -37,6 +37,24 @@ internal spec fn Model.is_made_from<Input: Owned, Output: Owned + Equal, State: 
         and is_table_of(explored, start, states, @inputs, @outputs, step)
     }
   }
+}
+
+// Whether these are the inputs that a word stands for.
+internal spec fn Model.spells(self, word: [Size], inputs: [Input]) -> Bool {
+  are_below(word, @inputs.size) and identical(inputs, picked(@inputs, word))
+}
+
+// Whether these are the outputs that the machine's answer to a word stands for.
+internal spec fn Model.answers(self, word: [Size], outputs: [Output]) -> Bool {
+  numbers = @machine.outputs(start_state, word)
+  are_below(numbers, @outputs.size) and identical(outputs, picked(@outputs, numbers))
+}
+
+internal spec fn Model.word_for<Input: Owned + Equal, Output: Owned>(
+  self,
+  inputs: [Input],
+) -> [Size] {
+  inputs.map(input => @inputs.find(input) else @inputs.size)
 }
 
 pub data TooManyStates { max_states: Size }
@@ -176,6 +194,9 @@ pub fn Model.run<Input: Owned + Equal, Output: Owned + Copy>(
   self,
   inputs: [Input],
 ) -> List<Output>? {
+  claim (result is not none) == inputs.all(input => @inputs.has(input))
+  claim if result is some(outputs) { @answers(@word_for(inputs), outputs) }
+
   var word = List<Size>()
   for input in inputs { word.push(try @inputs.find(input)) }
   @outputs_for(word)
@@ -193,6 +214,14 @@ pub fn Model.suite<Input: Owned + Copy, Output: Owned + Copy>(
   extra_states: Size,
   max_steps: Size,
 ) -> Suite<Input, Output> fails SuiteTooLarge {
+  claim fails == (wp.generate(@machine, extra_states, max_steps) fails)
+  claim if succeeds {
+    words = wp.generate(@machine, extra_states, max_steps)
+    result.tests.size == words.size and every at, case in result.tests {
+      @spells(words[at], case.inputs) and @answers(words[at], case.expected)
+    }
+  }
+
   words = wp.generate(@machine, extra_states, max_steps) catch _ {
     fail SuiteTooLarge { extra_states, max_steps }
   }
@@ -206,5 +235,7 @@ pub fn Model.suite<Input: Owned + Copy, Output: Owned + Copy>(
 }
 
 fn Model.outputs_for<Input: Owned, Output: Owned + Copy>(self, word: [Size]) -> List<Output> {
+  claim @answers(word, result)
+
   @machine.run(start_state, word).map(output => @outputs[output])
 }

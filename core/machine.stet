@@ -23,6 +23,7 @@ pub fn Machine.size(self) -> Size {
 // Returns the output for each input of the word, starting in the state `from`.
 pub fn Machine.run(self, from: Size, word: [Size]) -> List<Size> {
   claim result == @outputs(from, word)
+  claim every input in word { input < @input_count }
 
   var state = from, outputs = List<Size>()
   for at, input in word {

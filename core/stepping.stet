@@ -46,3 +46,15 @@ pub spec fn is_table_of<State: Equal, Input, Output: Equal, E>(
     and are_rows_of(machine.rows, states, inputs, outputs, step)
     and identical(states[start_state], start)
 }
+
+// Whether each number is a position in the list.
+pub spec fn are_below(numbers: [Size], size: Int) -> Bool {
+  every number in numbers { number < size }
+}
+
+// The values that these positions stand for.
+pub spec fn picked<T>(values: [T], numbers: [Size]) -> [T] {
+  require are_below(numbers, values.size)
+
+  numbers.map(number => values[number])
+}

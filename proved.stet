@@ -1,0 +1,113 @@
+// The package's rules, stated from end to end on the calls that a user makes. Nothing here is
+// compiled into a user's program.
+
+part proofs/end_to_end
+
+import ./conformance { Model, Suite, explore, explore_by_equality }
+import ./core/behaviour { outputs_of, table_keeps_step }
+import ./core/machine { Machine }
+import ./core/stepping { are_below, is_table_of, picked }
+import ./core/wp
+
+// A proof needs a particular step function. This one looks its answers up, so it can be any
+// function on finitely many states and inputs.
+pub data Behaviour { start: Int, steps: Map<(Int, Int), (Int, Int)> }
+
+fn Behaviour.step(self, state: Int, input: Int) -> (Int, Int) {
+  @steps.get((state, input)) else (state, 0)
+}
+
+pub spec fn Behaviour.outputs(self, inputs: [Int]) -> [Int] {
+  outputs_of(@start, inputs, (state, input) => @step(state, input))
+}
+
+// Whether two behaviours give the same outputs for every sequence of these inputs.
+pub spec fn Behaviour.is_like(self, other: Behaviour, inputs: [Int]) -> Bool {
+  every sequence: List<Int> {
+    if sequence.all(input => inputs.has(input)) { @outputs(sequence) == other.outputs(sequence) }
+  }
+}
+
+// Whether these are the results of running each of a suite's tests from the start.
+pub spec fn Behaviour.gives(self, results: [List<Int>], suite: Suite<Int, Int>) -> Bool {
+  results.size == suite.tests.size
+    and every at, case in suite.tests { results[at] == @outputs(case.inputs) }
+}
+
+// All that a user gives in order to get a model.
+pub data Written { behaviour: Behaviour, inputs: List<Int>, max_states: Size?, is_hashed: Bool }
+
+pub fn Written.model(self) -> Model<Int, Int> {
+  claim if succeeds {
+    every input: Int { result.inputs.has(input) == @inputs.has(input) }
+  }
+
+  claim if succeeds {
+    result.is_made_from(@behaviour.start, (state, input) => @behaviour.step(state, input))
+  }
+
+  if @is_hashed {
+    explore(@behaviour.start, @inputs, (state, input) => @behaviour.step(state, input), @max_states)
+  } else {
+    explore_by_equality(
+      @behaviour.start,
+      @inputs,
+      (state, input) => @behaviour.step(state, input),
+      @max_states,
+    )
+  }
+}
+
+// The minimised model behaves just like the one that I wrote.
+pub proof fn model_behaves_as_written(written: Written, inputs: List<Int>) {
+  claim if written.model() returns model and model.run(inputs) returns outputs {
+    if inputs.all(input => written.inputs.has(input)) {
+      outputs is some(given) and given == written.behaviour.outputs(inputs)
+    } else {
+      outputs is none
+    }
+  }
+
+  if written.model() returns model and inputs.all(input => written.inputs.has(input)) {
+    answers_as_written(model, written.behaviour, model.word_for(inputs))
+    prove picked(model.inputs, model.word_for(inputs)) == inputs
+  }
+}
+
+// An implementation that behaves like my model passes every test.
+pub proof fn correct_implementation_passes(
+  written: Written,
+  extra_states: Size,
+  max_steps: Size,
+  implementation: Behaviour,
+  results: List<List<Int>>,
+) {
+  require implementation.is_like(written.behaviour, written.inputs)
+
+  claim if written.model() returns model
+      and model.suite(extra_states, max_steps) returns suite
+      and implementation.gives(results, suite) {
+    suite.first_mismatch(results) is none
+  }
+
+  tests_expect_what_was_written(written, extra_states, max_steps)
+}
+
+// Every test expects just what my step function gives for its inputs, which are all among mine.
+pub proof fn tests_expect_what_was_written(written: Written, extra_states: Size, max_steps: Size) {
+  claim if written.model() returns model and model.suite(extra_states, max_steps) returns suite {
+    every case in suite.tests {
+      case.inputs.all(input => written.inputs.has(input))
+        and case.expected == written.behaviour.outputs(case.inputs)
+    }
+  }
+
+  if written.model() returns model and model.suite(extra_states, max_steps) returns suite {
+    spec words = wp.generate(model.machine, extra_states, max_steps)
+    prove every at, case in suite.tests {
+      case.expected == written.behaviour.outputs(case.inputs)
+    } by {
+      answers_as_written(model, written.behaviour, words[at])
+    }
+  }
+}
