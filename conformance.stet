@@ -5,7 +5,7 @@ pub module
 import ./core/machine { Machine, Transition, start_state }
 import ./core/minimise { minimise }
 import ./core/numbering { Numbering }
-import ./core/stepping { are_below, are_rows_of, is_row_of, is_table_of, picked }
+import ./core/stepping { are_below, are_rows_of, has_no_repeats, is_row_of, is_table_of, picked }
 import ./core/suite
 import ./core/wp
 
@@ -31,7 +31,7 @@ internal spec fn Model.is_made_from<Input: Owned, Output: Owned + Equal, State: 
   start: State,
   step: pure fn(State, Input) -> (State, Output),
 ) -> Bool {
-  any explored: Machine {
+  @machine.input_count == @inputs.size and any explored: Machine {
     any states: List<State> {
       @machine.behaves_like(explored)
         and is_table_of(explored, start, states, @inputs, @outputs, step)
@@ -142,7 +142,7 @@ fn tabulate<State: Owned + Equal, Input: Owned, Output: Owned + Equal, States: N
   max_states: Size?,
   step: fn(State, Input) -> (State, Output) fails E,
 ) -> Machine fails TooManyStates | E {
-  proved require states.values().size == 0
+  proved require states.values().size == 0 and outputs.values().size == 0
   claim if succeeds {
     is_table_of(result, start, states.values(), inputs, outputs.values(), step)
   }
@@ -151,6 +151,7 @@ fn tabulate<State: Owned + Equal, Input: Owned, Output: Owned + Equal, States: N
   _ = states.number_of(start)
   while rows.size < states.seen_count() {
     invariant are_rows_of(rows, states.values(), inputs, outputs.values(), step)
+    invariant has_no_repeats(outputs.values())
     invariant states.values().size > 0 and identical(states.values()[0], start)
 
     if max_states is some(limit) and states.seen_count() > limit {
@@ -161,6 +162,7 @@ fn tabulate<State: Owned + Equal, Input: Owned, Output: Owned + Equal, States: N
     var row = List<Transition>()
     for at, input in inputs {
       invariant are_rows_of(rows, states.values(), inputs, outputs.values(), step)
+      invariant has_no_repeats(outputs.values())
       invariant rows.size < states.values().size
         and identical(states.values()[0], start)
         and identical(states.values()[rows.size], state)

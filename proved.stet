@@ -4,9 +4,9 @@
 part proofs/end_to_end
 
 import ./conformance { Model, Suite, explore, explore_by_equality }
-import ./core/behaviour { outputs_of, table_keeps_step }
-import ./core/machine { Machine }
-import ./core/stepping { are_below, is_table_of, picked }
+import ./core/behaviour { outputs_of, state_after, table_keeps_step }
+import ./core/machine { Machine, Transition, start_state }
+import ./core/stepping { are_below, has_no_repeats, is_table_of, picked }
 import ./core/wp
 
 // A proof needs a particular step function. This one looks its answers up, so it can be any
@@ -32,6 +32,13 @@ pub spec fn Behaviour.is_like(self, other: Behaviour, inputs: [Int]) -> Bool {
 pub spec fn Behaviour.gives(self, results: [List<Int>], suite: Suite<Int, Int>) -> Bool {
   results.size == suite.tests.size
     and every at, case in suite.tests { results[at] == @outputs(case.inputs) }
+}
+
+// Whether these states begin with its start, and none of these inputs leads out of them.
+pub spec fn Behaviour.stays_among(self, states: [Int], inputs: [Int]) -> Bool {
+  states.first() == @start and every state in states {
+    every input in inputs { states.has(@step(state, input).0) }
+  }
 }
 
 // All that a user gives in order to get a model.
@@ -91,6 +98,44 @@ pub proof fn correct_implementation_passes(
   }
 
   tests_expect_what_was_written(written, extra_states, max_steps)
+}
+
+// One that passes every test behaves like my model, if it has no more states than the minimised
+// model plus my allowance.
+pub proof fn faulty_implementation_fails(
+  written: Written,
+  extra_states: Size,
+  max_steps: Size,
+  implementation: Behaviour,
+  states: List<Int>,
+  results: List<List<Int>>,
+) {
+  require implementation.stays_among(states, written.inputs)
+
+  claim if written.model() returns model
+      and model.suite(extra_states, max_steps) returns suite
+      and states.size <= model.state_count() + extra_states
+      and implementation.gives(results, suite)
+      and suite.first_mismatch(results) is none {
+    implementation.is_like(written.behaviour, written.inputs)
+  }
+
+  if written.model() returns model
+      and model.suite(extra_states, max_steps) returns suite
+      and states.size <= model.state_count() + extra_states
+      and implementation.gives(results, suite)
+      and suite.first_mismatch(results) is none {
+    spec words = wp.generate(model.machine, extra_states, max_steps)
+    spec machine = implementation.numbered(states, model)
+    prove every at, word in words { machine.agrees_on(model.machine, word) } by {
+      prove results[at] == suite.tests[at].expected
+      answers_as_written(model, written.behaviour, word)
+      agrees_as_its_table(model, written.behaviour, implementation, states, word)
+    }
+
+    prove machine.behaves_like(model.machine)
+    alike_as_its_table(model, written.behaviour, implementation, states)
+  }
 }
 
 // Every test expects just what my step function gives for its inputs, which are all among mine.

@@ -4,7 +4,7 @@
 import ./machine { Machine, Word, start_state }
 import ./stepping { are_below, is_table_of, picked }
 
-spec fn state_after<State, Input, Output>(
+pub spec fn state_after<State, Input, Output>(
   start: State,
   inputs: [Input],
   step: pure fn(State, Input) -> (State, Output),

@@ -9,7 +9,9 @@ pub trait Numbering<T: Equal> {
     claim if result < (old self).values().size {
       identical(@values(), (old self).values()) and @values()[result] == value
     } else {
-      identical(@values(), (old self).values() + [value]) and result == (old self).values().size
+      identical(@values(), (old self).values() + [value])
+        and result == (old self).values().size
+        and not (old self).values().has(value)
     }
 
   numbered(self, number: Size) -> T

@@ -45,6 +45,7 @@ pub spec fn is_table_of<State: Equal, Input, Output: Equal, E>(
   machine.input_count == inputs.size
     and are_rows_of(machine.rows, states, inputs, outputs, step)
     and identical(states[start_state], start)
+    and has_no_repeats(outputs)
 }
 
 // Whether each number is a position in the list.
@@ -57,4 +58,10 @@ pub spec fn picked<T>(values: [T], numbers: [Size]) -> [T] {
   require are_below(numbers, values.size)
 
   numbers.map(number => values[number])
+}
+
+pub spec fn has_no_repeats<T: Equal>(values: [T]) -> Bool {
+  every at in 0..values.size {
+    every earlier in 0..at { values[earlier] != values[at] }
+  }
 }

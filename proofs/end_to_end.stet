@@ -36,3 +36,101 @@ proof fn answers_as_written(model: Model<Int, Int>, behaviour: Behaviour, word: 
     )
   }
 }
+
+// An output that the model never gives gets a number that the model doesn't use.
+spec fn number_of(output: Int, outputs: [Int]) -> Int { outputs.find(output) else outputs.size }
+
+// An implementation as a table, whose inputs and outputs are numbered as the model's are.
+spec fn Behaviour.numbered(self, states: List<Int>, model: Model<Int, Int>) -> Machine {
+  require states.size > 0
+
+  rows = states.map(state => model.inputs.map(input => {
+    (next, output) = @step(state, input)
+    Transition { target: states.find(next) else 0, output: number_of(output, model.outputs) }
+  }))
+
+  Machine { input_count: model.inputs.size, rows }
+}
+
+proof fn table_runs_alike(
+  implementation: Behaviour,
+  states: List<Int>,
+  model: Model<Int, Int>,
+  word: [Size],
+) {
+  spec machine = implementation.numbered(states, model)
+  spec inputs = picked(model.inputs, word)
+
+  require implementation.stays_among(states, model.inputs), are_below(word, model.inputs.size)
+  decreases word.size
+
+  claim states[machine.state_after(start_state, word)] == state_after(
+    implementation.start,
+    inputs,
+    (state, input) => implementation.step(state, input),
+  )
+  claim machine.outputs(start_state, word)
+    == implementation.outputs(inputs).map(output => number_of(output, model.outputs))
+
+  if word.size > 0 {
+    spec before = word[..word.size - 1]
+    table_runs_alike(implementation, states, model, before)
+    prove inputs[..word.size - 1] == picked(model.inputs, before)
+  }
+}
+
+// The two tables agree on a word just when the two step functions do on the inputs that it stands
+// for.
+proof fn agrees_as_its_table(
+  model: Model<Int, Int>,
+  written: Behaviour,
+  implementation: Behaviour,
+  states: List<Int>,
+  word: List<Size>,
+) {
+  spec inputs = picked(model.inputs, word)
+
+  require model.is_made_from(written.start, (state, input) => written.step(state, input))
+  require implementation.stays_among(states, model.inputs), are_below(word, model.inputs.size)
+
+  claim implementation.numbered(states, model).agrees_on(model.machine, word)
+    == (implementation.outputs(inputs) == written.outputs(inputs))
+
+  answers_as_written(model, written, word)
+  table_runs_alike(implementation, states, model, word)
+  prove has_no_repeats(model.outputs)
+  numbers_match_values(
+    model.machine.outputs(start_state, word),
+    implementation.outputs(inputs),
+    model.outputs,
+  )
+}
+
+proof fn numbers_match_values(numbers: [Size], values: [Int], outputs: List<Int>) {
+  require has_no_repeats(outputs), are_below(numbers, outputs.size)
+
+  claim (values.map(value => number_of(value, outputs)) == numbers)
+    == (values == picked(outputs, numbers))
+}
+
+proof fn alike_as_its_table(
+  model: Model<Int, Int>,
+  written: Behaviour,
+  implementation: Behaviour,
+  states: List<Int>,
+) {
+  require model.is_made_from(written.start, (state, input) => written.step(state, input))
+  require implementation.stays_among(states, model.inputs)
+  require implementation.numbered(states, model).behaves_like(model.machine)
+
+  claim implementation.is_like(written, model.inputs)
+
+  prove every sequence: List<Int> {
+    if sequence.all(input => model.inputs.has(input)) {
+      implementation.outputs(sequence) == written.outputs(sequence)
+    }
+  } by {
+    prove picked(model.inputs, model.word_for(sequence)) == sequence
+    agrees_as_its_table(model, written, implementation, states, model.word_for(sequence))
+  }
+}
