@@ -71,6 +71,28 @@ pub spec fn Machine.behaves_like(self, other: Machine) -> Bool {
   every word: Word { @agrees_on(other, word) }
 }
 
+// A Word has to fit in memory, but this can be of any length.
+pub spec data AnyWord { inputs: List<Size> }
+
+pub spec fn Machine.has_inputs(self, word: [Size]) -> Bool {
+  every input in word { input < @input_count }
+}
+
+// Whether two states give the same outputs for every sequence of the machine's inputs.
+pub spec fn Machine.are_alike(self, a: Int, b: Int) -> Bool {
+  opaque
+
+  every word: AnyWord {
+    if @has_inputs(word.inputs) { @outputs(a, word.inputs) == @outputs(b, word.inputs) }
+  }
+}
+
+pub spec fn Machine.has_no_two_alike(self) -> Bool {
+  every a in 0..@size() {
+    every b in 0..a { not @are_alike(a, b) }
+  }
+}
+
 // Whether two states give different outputs within the first `size` inputs of a word.
 pub spec fn Machine.differ_within(self, a: Int, b: Int, word: [Size], size: Int) -> Bool {
   size <= word.size and any at in 0..size { @outputs(a, word)[at] != @outputs(b, word)[at] }
@@ -117,4 +139,33 @@ pub proof fn same_outputs_in_parts(
 
   runs_in_two_parts(a, a_from, first, second)
   runs_in_two_parts(b, b_from, first, second)
+}
+
+// States that are alike give the same output for an input, and go on to states that are alike.
+pub proof fn alike_states_stay_alike(machine: Machine, a: Int, b: Int, input: Size) {
+  spec first = machine.transition(a, input)
+  spec second = machine.transition(b, input)
+
+  require machine.are_alike(a, b), input < machine.input_count
+
+  claim first.output == second.output and machine.are_alike(first.target, second.target)
+
+  alike_on(machine, a, b, [input])
+  prove every word: AnyWord {
+    if machine.has_inputs(word.inputs) {
+      machine.outputs(first.target, word.inputs) == machine.outputs(second.target, word.inputs)
+    }
+  } by {
+    alike_on(machine, a, b, [input] + word.inputs)
+    same_outputs_in_parts(machine, a, machine, b, [input], word.inputs)
+  }
+}
+
+pub proof fn alike_on(machine: Machine, a: Int, b: Int, inputs: [Size]) {
+  require machine.are_alike(a, b), machine.has_inputs(inputs)
+
+  claim machine.outputs(a, inputs) == machine.outputs(b, inputs)
+
+  spec word = AnyWord { inputs }
+  prove machine.outputs(a, word.inputs) == machine.outputs(b, word.inputs)
 }

@@ -1,14 +1,23 @@
 // Merges the states of a machine that behave alike.
 
-import ./machine { Machine, Transition, Word, start_state }
+import ./machine { AnyWord, Machine, Transition, Word, alike_on, start_state }
 import ./partition { Partition }
 
 pub fn minimise(machine: Machine) -> Machine {
   claim result.input_count == machine.input_count and result.behaves_like(machine)
+  claim result.has_no_two_alike()
 
   // Blocks are numbered by their first states, so that the start keeps its number.
   var first_states = Map<Size, Size>(), merged_into = List<Size>()
-  for state, block in Partition.of(machine).block_of {
+  partition = Partition.of(machine)
+  for state, block in partition.block_of {
+    invariant merged_into.size == state
+    invariant every number, entry in first_states.entry_list() {
+      entry.value < state
+        and merged_into[entry.value] == number
+        and partition.block_of[entry.value] == entry.key
+    }
+
     merged_into.push(first_states.position_or_insert(block, state))
   }
 
@@ -21,7 +30,15 @@ pub fn minimise(machine: Machine) -> Machine {
   // The partition isn't proved, so what came of it is checked.
   if not is_merger(machine, merged, merged_into) { panic("merged states should behave alike") }
   prove every word: Word { merged.agrees_on(machine, word) } by {
-    merger_keeps_behaviour(machine, merged, merged_into, word)
+    merger_keeps_behaviour(machine, merged, merged_into, start_state, word)
+  }
+
+  spec kept = first_states.entry_list()
+  prove every a in 0..merged.size() {
+    every b in 0..a { not merged.are_alike(a, b) }
+  } by {
+    prove not machine.are_alike(kept[a].value, kept[b].value)
+    merger_keeps_differences(machine, merged, merged_into, kept[a].value, kept[b].value)
   }
 
   merged
@@ -44,14 +61,39 @@ proof fn merger_keeps_behaviour(
   machine: Machine,
   merged: Machine,
   merged_into: List<Size>,
+  from: Int,
   word: [Size],
 ) {
-  require is_merger(machine, merged, merged_into)
+  require is_merger(machine, merged, merged_into), 0 <= from < machine.size()
 
-  claim merged.state_after(start_state, word) == merged_into[machine.state_after(start_state, word)]
-  claim merged.agrees_on(machine, word)
+  claim merged.state_after(merged_into[from], word) == merged_into[machine.state_after(from, word)]
+  claim merged.outputs(merged_into[from], word) == machine.outputs(from, word)
 
   if word.size > 0 {
-    merger_keeps_behaviour(machine, merged, merged_into, word[..word.size - 1])
+    merger_keeps_behaviour(machine, merged, merged_into, from, word[..word.size - 1])
+  }
+}
+
+proof fn merger_keeps_differences(
+  machine: Machine,
+  merged: Machine,
+  merged_into: List<Size>,
+  a: Int,
+  b: Int,
+) {
+  require is_merger(machine, merged, merged_into), 0 <= a < machine.size(), 0 <= b < machine.size()
+
+  claim if merged.are_alike(merged_into[a], merged_into[b]) { machine.are_alike(a, b) }
+
+  if merged.are_alike(merged_into[a], merged_into[b]) {
+    prove every word: AnyWord {
+      if machine.has_inputs(word.inputs) {
+        machine.outputs(a, word.inputs) == machine.outputs(b, word.inputs)
+      }
+    } by {
+      alike_on(merged, merged_into[a], merged_into[b], word.inputs)
+      merger_keeps_behaviour(machine, merged, merged_into, a, word.inputs)
+      merger_keeps_behaviour(machine, merged, merged_into, b, word.inputs)
+    }
   }
 }

@@ -5,7 +5,9 @@
 // round only looks at transitions into the parts that are new. So each transition is looked at
 // about log(states) times, however many rounds there are.
 
-import ./machine { Machine, Word }
+part partition_terms
+
+import ./machine { Machine, Word, alike_states_stay_alike }
 
 // A block's states are those at `start..end` of the partition's order. While a split is being made,
 // the first `marked` of them are the ones on its marked side.
@@ -25,9 +27,20 @@ pub type Partition {
   origins: Map<Size, Origin> = Map(),
 }
 
+// Whether every two states that behave alike share a block.
+pub spec fn Partition.keeps_alike_together(self, machine: Machine) -> Bool {
+  @block_of.size == machine.size() and every a in 0..machine.size() {
+    every b in 0..machine.size() {
+      if machine.are_alike(a, b) { @block_of[a] == @block_of[b] }
+    }
+  }
+}
+
 data Arrival { source: Size, input: Size }
 
 pub fn Partition.of(machine: Machine) -> Partition {
+  claim result.keeps_alike_together(machine)
+
   var partition = Partition {
     order: List.filled_by(machine.size(), state => Size(state)),
     positions: List.filled_by(machine.size(), state => Size(state)),
@@ -41,55 +54,224 @@ pub fn Partition.of(machine: Machine) -> Partition {
 }
 
 fn Partition.split_by_outputs(edit self, machine: Machine) {
+  proved require @is_sound(machine)
+
+  claim @is_sound(machine)
+
   for input in 0..machine.input_count {
-    var by_output = Map<Size, List<Size>>()
-    for state, row in machine.rows { by_output.get_or_insert(row[input].output, []).push(state) }
-    for _, states in by_output { @split(states, input) }
-  }
-}
+    invariant @is_sound(machine)
 
-fn Partition.split_by_targets(edit self, machine: Machine) {
-  arrivals = arrivals_by_target(machine)
-  var sources_by_input = List.filled(machine.input_count, List<Size>()), first_new = 1
-  while first_new < @blocks.size {
-    // States only move within their blocks, so each of these ranges keeps the states that it has
-    // now, even if its block is split during the round.
-    splitters = copy @blocks[first_new..]
-    first_new = @blocks.size
-
-    for splitter in splitters {
-      for target in @order[splitter.start..splitter.end] {
-        for arrival in arrivals[target] { sources_by_input[arrival.input].push(arrival.source) }
+    by_output = states_by_output(machine, input)
+    prove every a in 0..machine.size() {
+      every b in 0..machine.size() {
+        if machine.are_alike(a, b) {
+          machine.rows[a][input].output == machine.rows[b][input].output
+        }
       }
+    } by {
+      alike_states_stay_alike(machine, a, b, input)
+    }
 
-      for input, edit sources in sources_by_input {
-        @split(sources, input)
-        sources.clear()
-      }
+    for _, states in by_output {
+      invariant @is_sound(machine)
+
+      @split(states, input)
     }
   }
 }
 
+fn states_by_output(machine: Machine, input: Size) -> Map<Size, List<Size>> {
+  require input < machine.input_count
+
+  claim every output, states in result {
+    every state in 0..machine.size() {
+      states.has(state) == (machine.rows[state][input].output == output)
+    }
+  }
+
+  var by_output = Map<Size, List<Size>>()
+  for state, row in machine.rows {
+    invariant every done in 0..state { by_output.has(machine.rows[done][input].output) }
+    invariant every output, states in by_output {
+      every other in 0..machine.size() {
+        states.has(other) == (other < state and machine.rows[other][input].output == output)
+      }
+    }
+
+    by_output.get_or_insert(row[input].output, []).push(state)
+  }
+
+  by_output
+}
+
+fn Partition.split_by_targets(edit self, machine: Machine) {
+  proved require @is_sound(machine)
+
+  claim @is_sound(machine)
+
+  arrivals = arrivals_by_target(machine)
+  var sources_by_input = List.filled(machine.input_count, List<Size>()), first_new = 1
+  while first_new < @blocks.size {
+    invariant @is_sound(machine) and are_empty(sources_by_input, machine.input_count)
+
+    // States only move within their blocks, so each of these ranges keeps the states that it has
+    // now, even if its block is split during the round.
+    splitters = copy @blocks[first_new..]
+    spec earlier = self
+    spec first_splitter = first_new
+    first_new = @blocks.size
+
+    for at, splitter in splitters {
+      invariant @is_sound(machine)
+        and @refines(earlier)
+        and are_empty(sources_by_input, machine.input_count)
+
+      targets = @order[splitter.start..splitter.end]
+      proof range_keeps_its_states(earlier, self, first_splitter + at)
+      prove has_all_alike(machine, targets)
+      gather_sources(machine, arrivals, targets, edit sources_by_input)
+      @split_by_sources(machine, edit sources_by_input)
+    }
+  }
+}
+
+// Lists the states that each input takes to one of the targets.
+fn gather_sources(
+  machine: Machine,
+  arrivals: [List<Arrival>],
+  targets: [Size],
+  edit sources_by_input: List<List<Size>>,
+) {
+  proved require are_arrivals(machine, arrivals, machine.size(), 0)
+    and are_empty(sources_by_input, machine.input_count)
+  proved require has_all_alike(machine, targets)
+
+  claim sources_by_input.size == machine.input_count
+    and every sources in sources_by_input { has_all_alike(machine, sources) }
+
+  for done, target in targets {
+    invariant sources_by_input.size == machine.input_count
+      and every input, sources in sources_by_input {
+        every state in 0..machine.size() {
+          sources.has(state) == targets[..done].has(machine.rows[state][input].target)
+        }
+      }
+
+    for at, arrival in arrivals[target] {
+      invariant sources_by_input.size == machine.input_count
+        and every input, sources in sources_by_input {
+          every state in 0..machine.size() {
+            sources.has(state)
+              == (targets[..done].has(machine.rows[state][input].target)
+                or arrivals[target][..at].has(Arrival { source: state, input }))
+          }
+        }
+
+      sources_by_input[arrival.input].push(arrival.source)
+    }
+  }
+
+  prove every input, sources in sources_by_input {
+    every a in 0..machine.size() {
+      every b in 0..machine.size() {
+        if machine.are_alike(a, b) { sources.has(a) == sources.has(b) }
+      }
+    }
+  } by {
+    alike_states_stay_alike(machine, a, b, input)
+  }
+}
+
+// Splits by each input's sources in turn, and empties the lists for the next splitter.
+fn Partition.split_by_sources(
+  edit self,
+  machine: Machine,
+  edit sources_by_input: List<List<Size>>,
+) {
+  proved require @is_sound(machine)
+    and every sources in sources_by_input { has_all_alike(machine, sources) }
+
+  claim @is_sound(machine)
+    and @refines(old self)
+    and are_empty(sources_by_input, old sources_by_input.size)
+
+  for input, edit sources in sources_by_input {
+    invariant @is_sound(machine) and @refines(old self)
+
+    @split(sources, input)
+    sources.clear()
+  }
+}
+
 fn arrivals_by_target(machine: Machine) -> List<List<Arrival>> {
+  claim are_arrivals(machine, result, machine.size(), 0)
+
   var arrivals = List.filled(machine.size(), List<Arrival>())
   for source, row in machine.rows {
-    for input, transition in row { arrivals[transition.target].push(Arrival { source, input }) }
+    invariant are_arrivals(machine, arrivals, source, 0)
+
+    for input, transition in row {
+      invariant are_arrivals(machine, arrivals, source, input)
+
+      arrivals[transition.target].push(Arrival { source, input })
+    }
   }
 
   arrivals
 }
 
-// Splits each block that has some of these states, but not only them. None may be listed twice.
+// Splits each block that has some of these states, but not only them.
 fn Partition.split(edit self, states: [Size], input: Size) {
-  for state in states { @mark(state) }
-  for state in states {
+  proved require @is_valid() and @has_no_marks()
+
+  claim @is_valid() and @has_no_marks() and @refines(old self)
+
+  // It only parts a state that's listed from one that isn't.
+  claim every a in 0..@order.size {
+    every b in 0..@order.size {
+      if (old @block_of)[a] == (old @block_of)[b] and states.has(a) == states.has(b) {
+        @block_of[a] == @block_of[b]
+      }
+    }
+  }
+
+  for at, state in states {
+    invariant @is_valid() and @refines(old self) and @block_of == old @block_of
+    invariant every other in 0..@order.size { @is_marked(other) == states[..at].has(other) }
+
+    @mark(state)
+  }
+
+  for at, state in states {
+    invariant @is_valid() and @refines(old self)
+    invariant every other in 0..@order.size {
+      if @is_marked(other) { states[at..].has(other) }
+    }
+
+    invariant every a in 0..@order.size {
+      every b in 0..@order.size {
+        if (old @block_of)[a] == (old @block_of)[b] and states.has(a) == states.has(b) {
+          @block_of[a] == @block_of[b] and @is_marked(a) == @is_marked(b)
+        }
+      }
+    }
+
     parent = @block_of[state]
     if @blocks[parent].marked > 0 { @split_at_marks(parent, input) }
   }
 }
 
 fn Partition.mark(edit self, state: Size) {
+  proved require @is_valid()
+
+  claim @is_valid() and @refines(old self) and @block_of == old @block_of
+  claim every other in 0..@order.size {
+    @is_marked(other) == (other == state or (old self).is_marked(other))
+  }
+
   edit block = @blocks[@block_of[state]]
+  if @positions[state] < block.start + block.marked { return }
+
   first_unmarked = @order[block.start + block.marked]
   @order.swap(@positions[state], @positions[first_unmarked])
   @positions.swap(state, first_unmarked)
@@ -97,6 +279,22 @@ fn Partition.mark(edit self, state: Size) {
 }
 
 fn Partition.split_at_marks(edit self, parent: Size, input: Size) {
+  proved require @is_valid()
+
+  claim @is_valid() and @refines(old self)
+  claim every state in 0..@order.size {
+    @is_marked(state) == ((old self).is_marked(state) and (old @block_of)[state] != parent)
+  }
+
+  claim every a in 0..@order.size {
+    every b in 0..@order.size {
+      if (old @block_of)[a] == (old @block_of)[b]
+          and (old self).is_marked(a) == (old self).is_marked(b) {
+        @block_of[a] == @block_of[b]
+      }
+    }
+  }
+
   edit block = @blocks[parent]
   middle = block.start + replace(edit block.marked, 0)
   if middle == block.end { return }
@@ -107,7 +305,19 @@ fn Partition.split_at_marks(edit self, parent: Size, input: Size) {
     Block { start: middle, end: replace(edit block.end, middle) }
   }
 
-  for state in @order[smaller.start..smaller.end] { @block_of[state] = @blocks.size }
+  for done, state in @order[smaller.start..smaller.end] {
+    invariant @block_of.size == @order.size and every other, at in @positions {
+      @block_of[other]
+        == if smaller.start <= at < smaller.start + done {
+          @blocks.size
+        } else {
+          (old @block_of)[other]
+        }
+    }
+
+    @block_of[state] = @blocks.size
+  }
+
   @origins[@blocks.size] = Origin { parent, input }
   @blocks.push(smaller)
 }
