@@ -2,6 +2,7 @@
 
 pub module
 
+import ./core/fewest { earlier_sources_lead_to, has_earlier_source }
 import ./core/machine { Machine, Transition, start_state }
 import ./core/minimise { minimise }
 import ./core/numbering { Numbering }
@@ -23,6 +24,7 @@ pub type Model<Input: Owned, Output: Owned> {
   // How many states can be reached from the start.
   pub readonly explored_state_count: Size,
 }
+  claim @machine.is_minimal()
 
 // Whether the model behaves like a table that has just what a step function does, in each state
 // that it can reach from `start`.
@@ -145,6 +147,7 @@ fn tabulate<State: Owned + Equal, Input: Owned, Output: Owned + Equal, States: N
   proved require states.values().size == 0 and outputs.values().size == 0
   claim if succeeds {
     is_table_of(result, start, states.values(), inputs, outputs.values(), step)
+      and result.can_reach_all()
   }
 
   var rows = List<List<Transition>>()
@@ -152,6 +155,7 @@ fn tabulate<State: Owned + Equal, Input: Owned, Output: Owned + Equal, States: N
   while rows.size < states.seen_count() {
     invariant are_rows_of(rows, states.values(), inputs, outputs.values(), step)
     invariant has_no_repeats(outputs.values())
+    invariant every later in 1..states.values().size { has_earlier_source(rows, later) }
     invariant states.values().size > 0 and identical(states.values()[0], start)
 
     if max_states is some(limit) and states.seen_count() > limit {
@@ -163,6 +167,11 @@ fn tabulate<State: Owned + Equal, Input: Owned, Output: Owned + Equal, States: N
     for at, input in inputs {
       invariant are_rows_of(rows, states.values(), inputs, outputs.values(), step)
       invariant has_no_repeats(outputs.values())
+      invariant every later in 1..states.values().size {
+        has_earlier_source(rows, later)
+          or (later > rows.size and row.any(transition => transition.target == later))
+      }
+
       invariant rows.size < states.values().size
         and identical(states.values()[0], start)
         and identical(states.values()[rows.size], state)
@@ -176,7 +185,12 @@ fn tabulate<State: Owned + Equal, Input: Owned, Output: Owned + Equal, States: N
     rows.push(row)
   }
 
-  Machine { input_count: inputs.size, rows }
+  explored = Machine { input_count: inputs.size, rows }
+  prove every state in 0..explored.size() { explored.can_reach(state) } by {
+    earlier_sources_lead_to(explored, state)
+  }
+
+  explored
 }
 
 fn minimal_model<Input: Owned, Output: Owned>(
@@ -184,6 +198,8 @@ fn minimal_model<Input: Owned, Output: Owned>(
   take inputs: List<Input>,
   take outputs: List<Output>,
 ) -> Model<Input, Output> {
+  proved require explored.can_reach_all()
+
   Model { inputs, outputs, machine: minimise(explored), explored_state_count: explored.size() }
 }
 

@@ -5,7 +5,8 @@ part proofs/end_to_end
 
 import ./conformance { Model, Suite, explore, explore_by_equality }
 import ./core/behaviour { outputs_of, state_after, table_keeps_step }
-import ./core/machine { Machine, Transition, start_state }
+import ./core/fewest { acts_as, none_is_smaller }
+import ./core/machine { AnyWord, Machine, Transition, start_state }
 import ./core/stepping { are_below, has_no_repeats, is_table_of, picked }
 import ./core/wp
 
@@ -21,10 +22,16 @@ pub spec fn Behaviour.outputs(self, inputs: [Int]) -> [Int] {
   outputs_of(@start, inputs, (state, input) => @step(state, input))
 }
 
+// A sequence can be longer than memory could hold, but each of its inputs is a real Int.
+pub spec data Sequence { inputs: List<Input> }
+pub type Input = Int where Int.min_value() <= it <= Int.max_value()
+
 // Whether two behaviours give the same outputs for every sequence of these inputs.
 pub spec fn Behaviour.is_like(self, other: Behaviour, inputs: [Int]) -> Bool {
-  every sequence: List<Int> {
-    if sequence.all(input => inputs.has(input)) { @outputs(sequence) == other.outputs(sequence) }
+  every sequence: Sequence {
+    if sequence.inputs.all(input => inputs.has(input)) {
+      @outputs(sequence.inputs) == other.outputs(sequence.inputs)
+    }
   }
 }
 
@@ -81,6 +88,23 @@ pub proof fn model_behaves_as_written(written: Written, inputs: List<Int>) {
   }
 }
 
+// Nothing that behaves like my model has fewer states than `state_count` says.
+pub proof fn state_count_is_the_fewest(
+  written: Written,
+  implementation: Behaviour,
+  states: List<Int>,
+) {
+  require implementation.is_like(written.behaviour, written.inputs)
+  require implementation.stays_among(states, written.inputs)
+
+  claim if written.model() returns model { model.state_count() <= states.size }
+
+  if written.model() returns model {
+    acts_as_its_table(model, written.behaviour, implementation, states)
+    none_is_smaller(model.machine, implementation.numbered(states, model))
+  }
+}
+
 // An implementation that behaves like my model passes every test.
 pub proof fn correct_implementation_passes(
   written: Written,
@@ -98,6 +122,11 @@ pub proof fn correct_implementation_passes(
   }
 
   tests_expect_what_was_written(written, extra_states, max_steps)
+  if written.model() returns model and model.suite(extra_states, max_steps) returns suite {
+    prove every case in suite.tests { implementation.outputs(case.inputs) == case.expected } by {
+      alike_on(implementation, written.behaviour, written.inputs, case.inputs)
+    }
+  }
 }
 
 // One that passes every test behaves like my model, if it has no more states than the minimised

@@ -39,6 +39,9 @@ pub fn Machine.run(self, from: Size, word: [Size]) -> List<Size> {
 
 // The claims are written in terms of these definitions, which are never compiled.
 
+// A Word has to fit in memory, but this can be of any length.
+pub spec data AnyWord { inputs: List<Size> }
+
 // So that a claim can speak of every word, an input that the machine doesn't have resets it.
 pub spec fn Machine.transition(self, state: Int, input: Int) -> Transition {
   claim result.target < @rows.size
@@ -68,11 +71,8 @@ pub spec fn Machine.agrees_on(self, other: Machine, word: [Size]) -> Bool {
 }
 
 pub spec fn Machine.behaves_like(self, other: Machine) -> Bool {
-  every word: Word { @agrees_on(other, word) }
+  every word: AnyWord { @agrees_on(other, word.inputs) }
 }
-
-// A Word has to fit in memory, but this can be of any length.
-pub spec data AnyWord { inputs: List<Size> }
 
 pub spec fn Machine.has_inputs(self, word: [Size]) -> Bool {
   every input in word { input < @input_count }
@@ -92,6 +92,18 @@ pub spec fn Machine.has_no_two_alike(self) -> Bool {
     every b in 0..a { not @are_alike(a, b) }
   }
 }
+
+pub spec fn Machine.can_reach(self, state: Int) -> Bool {
+  any word: AnyWord {
+    @has_inputs(word.inputs) and @state_after(start_state, word.inputs) == state
+  }
+}
+
+pub spec fn Machine.can_reach_all(self) -> Bool {
+  every state in 0..@size() { @can_reach(state) }
+}
+
+pub spec fn Machine.is_minimal(self) -> Bool { @can_reach_all() and @has_no_two_alike() }
 
 // Whether two states give different outputs within the first `size` inputs of a word.
 pub spec fn Machine.differ_within(self, a: Int, b: Int, word: [Size], size: Int) -> Bool {

@@ -1,11 +1,12 @@
 // Merges the states of a machine that behave alike.
 
-import ./machine { AnyWord, Machine, Transition, Word, alike_on, start_state }
+import ./machine { AnyWord, Machine, Transition, alike_on, start_state }
 import ./partition { Partition }
 
 pub fn minimise(machine: Machine) -> Machine {
   claim result.input_count == machine.input_count and result.behaves_like(machine)
   claim result.has_no_two_alike()
+  claim if machine.can_reach_all() { result.is_minimal() }
 
   // Blocks are numbered by their first states, so that the start keeps its number.
   var first_states = Map<Size, Size>(), merged_into = List<Size>()
@@ -29,8 +30,8 @@ pub fn minimise(machine: Machine) -> Machine {
 
   // The partition isn't proved, so what came of it is checked.
   if not is_merger(machine, merged, merged_into) { panic("merged states should behave alike") }
-  prove every word: Word { merged.agrees_on(machine, word) } by {
-    merger_keeps_behaviour(machine, merged, merged_into, start_state, word)
+  prove every word: AnyWord { merged.agrees_on(machine, word.inputs) } by {
+    merger_keeps_behaviour(machine, merged, merged_into, start_state, word.inputs)
   }
 
   spec kept = first_states.entry_list()
@@ -39,6 +40,17 @@ pub fn minimise(machine: Machine) -> Machine {
   } by {
     prove not machine.are_alike(kept[a].value, kept[b].value)
     merger_keeps_differences(machine, merged, merged_into, kept[a].value, kept[b].value)
+  }
+
+  prove every state in 0..merged.size() {
+    if machine.can_reach(kept[state].value) { merged.can_reach(state) }
+  } by {
+    prove every word: AnyWord {
+      merged.state_after(start_state, word.inputs)
+        == merged_into[machine.state_after(start_state, word.inputs)]
+    } by {
+      merger_keeps_behaviour(machine, merged, merged_into, start_state, word.inputs)
+    }
   }
 
   merged

@@ -9,7 +9,7 @@ part wp_theorem
 
 import ./identifiers { Identifiers, identify }
 import ./machine {
-  Machine, Word, one_more_input, runs_in_two_parts, same_outputs_in_parts, start_state,
+  AnyWord, Machine, Word, one_more_input, runs_in_two_parts, same_outputs_in_parts, start_state,
 }
 import ./word_tree { Full, WordTree, root }
 

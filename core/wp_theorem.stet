@@ -170,8 +170,10 @@ proof fn passing_means_alike(trial: Trial) {
   prove every level in 0..trial.plan.extra_states + 1 {
     if trial.is_settled(level) { trial.implementation.behaves_like(trial.plan.model) }
   } by {
-    prove every word: Word { trial.implementation.agrees_on(trial.plan.model, word) } by {
-      stays_in_step(trial, level, word)
+    prove every word: AnyWord {
+      trial.implementation.agrees_on(trial.plan.model, word.inputs)
+    } by {
+      stays_in_step(trial, level, word.inputs)
     }
   }
 }

@@ -24,7 +24,7 @@ proof fn answers_as_written(model: Model<Int, Int>, behaviour: Behaviour, word: 
       }
     }
   } by {
-    prove model.machine.agrees_on(explored, word)
+    prove model.machine.agrees_on(explored, AnyWord { inputs: word }.inputs)
     table_keeps_step(
       explored,
       behaviour.start,
@@ -125,12 +125,45 @@ proof fn alike_as_its_table(
 
   claim implementation.is_like(written, model.inputs)
 
-  prove every sequence: List<Int> {
-    if sequence.all(input => model.inputs.has(input)) {
-      implementation.outputs(sequence) == written.outputs(sequence)
+  prove every sequence: Sequence {
+    if sequence.inputs.all(input => model.inputs.has(input)) {
+      implementation.outputs(sequence.inputs) == written.outputs(sequence.inputs)
     }
   } by {
-    prove picked(model.inputs, model.word_for(sequence)) == sequence
-    agrees_as_its_table(model, written, implementation, states, model.word_for(sequence))
+    spec word = AnyWord { inputs: model.word_for(sequence.inputs) }
+    prove picked(model.inputs, word.inputs) == sequence.inputs
+    prove implementation.numbered(states, model).agrees_on(model.machine, word.inputs)
+    agrees_as_its_table(model, written, implementation, states, word.inputs)
   }
+}
+
+proof fn acts_as_its_table(
+  model: Model<Int, Int>,
+  written: Behaviour,
+  implementation: Behaviour,
+  states: List<Int>,
+) {
+  spec machine = implementation.numbered(states, model)
+
+  require model.is_made_from(written.start, (state, input) => written.step(state, input))
+  require implementation.stays_among(states, model.inputs),
+    implementation.is_like(written, model.inputs)
+
+  claim acts_as(machine, start_state, model.machine, start_state)
+
+  prove every word: AnyWord {
+    if model.machine.has_inputs(word.inputs) { machine.agrees_on(model.machine, word.inputs) }
+  } by {
+    alike_on(implementation, written, model.inputs, picked(model.inputs, word.inputs))
+    agrees_as_its_table(model, written, implementation, states, word.inputs)
+  }
+}
+
+proof fn alike_on(a: Behaviour, b: Behaviour, known: List<Int>, inputs: [Int]) {
+  require a.is_like(b, known), inputs.all(input => known.has(input))
+
+  claim a.outputs(inputs) == b.outputs(inputs)
+
+  spec sequence = Sequence { inputs }
+  prove a.outputs(sequence.inputs) == b.outputs(sequence.inputs)
 }
