@@ -1,6 +1,7 @@
 // A set of words, kept as a tree in which they share their prefixes. Its leaves are the words that
 // aren't a prefix of another, which are the only ones that need to be run as tests.
 
+import ./covering { are_apart, covers, covers_all, is_tree, no_fewer_steps, step_count }
 import ./machine { Word }
 
 // A node stands for its parent's word and one more input. The root is the empty word.
@@ -28,6 +29,13 @@ pub type WordTree {
   claim every key, child in @children {
     root < child < @nodes.size and key == (@nodes[child].parent, @nodes[child].input)
   }
+  claim every at, node in @nodes { at == root or @children.get((node.parent, node.input)) == at }
+  claim is_tree(@words)
+  claim every at, node in @nodes {
+    every other, word in @words {
+      if node.is_leaf and other != at { not @words[at].is_prefix_of(word) }
+    }
+  }
   claim @steps == @nodes.sum(node => node.steps()) and @steps <= @max_steps
 
 spec fn Node.steps(self) -> Int {
@@ -43,6 +51,34 @@ pub spec fn WordTree.grew_from(self, earlier: WordTree) -> Bool {
     and every node, word in earlier.words {
       @words[node] == word and @parent_of(node) == earlier.parent_of(node)
     }
+}
+
+// Whether these tests run all of its words, and keep to its limit. The tree can't be too full for a
+// word while there are such tests that also run that word.
+pub spec fn WordTree.fits_in(self, tests: [Word]) -> Bool {
+  covers_all(tests, @words) and step_count(tests) <= @max_steps
+}
+
+// The words of the leaves among the first `count` nodes, other than the node `left_out`.
+spec fn WordTree.leaves(self, count: Int, left_out: Int) -> [Word] {
+  require 0 <= count <= @nodes.size
+  decreases count
+
+  claim every word in result {
+    any node in 0..count {
+      node != left_out and @nodes[node].is_leaf and @words[node] == word
+    }
+  }
+
+  claim are_apart(result)
+  claim step_count(result)
+    == @nodes[..count].sum(node => node.steps())
+      - if 0 <= left_out < count { @nodes[left_out].steps() } else { 0 }
+
+  if count == 0 { return [] }
+  last = count - 1
+  @leaves(last, left_out)
+    + if last != left_out and @nodes[last].is_leaf { [@words[last]] } else { [] }
 }
 
 pub const root = 0
@@ -75,11 +111,26 @@ pub fn WordTree.add_input(edit self, parent: Size, input: Size) -> Size fails Fu
       and @parent_of(result) == parent
   }
 
+  claim every tests: List<Word> {
+    if (old self).fits_in(tests) and covers(tests, old @words[parent] + [input]) {
+      succeeds and @fits_in(tests)
+    }
+  }
+
   if @children.get((parent, input)) is some(child) { return child }
 
   // The new leaf either lengthens a test or starts another.
   word_size = @nodes[parent].word_size + 1
   steps = @steps + if @nodes[parent].is_leaf { 1 } else { word_size }
+  prove not @words.has(@words[parent] + [input])
+  prove every tests: List<Word> {
+    if covers_all(tests, @words) and covers(tests, @words[parent] + [input]) {
+      steps <= step_count(tests)
+    }
+  } by {
+    new_leaf_takes_steps(self, parent, input, tests)
+  }
+
   if steps > @max_steps { fail Full {} }
 
   child = @nodes.size
@@ -97,11 +148,20 @@ pub fn WordTree.add_suffix(edit self, node: Size, suffix: [Size]) fails Full {
 
   claim @grew_from(old self)
   claim if succeeds { @words.has(old @words[node] + suffix) }
+  claim every tests: List<Word> {
+    if (old self).fits_in(tests) and covers(tests, old @words[node] + suffix) {
+      succeeds and @fits_in(tests)
+    }
+  }
 
   var last = node
   for at, input in suffix {
     invariant last < @words.size and @words[last] == old @words[node] + suffix[..at]
+    invariant every tests: List<Word> {
+      if (old self).fits_in(tests) and covers(tests, old @words[node] + suffix) { @fits_in(tests) }
+    }
 
+    prove (@words[last] + [input]).is_prefix_of(old @words[node] + suffix)
     last = @add_input(last, input)
   }
 }
@@ -109,6 +169,7 @@ pub fn WordTree.add_suffix(edit self, node: Size, suffix: [Size]) fails Full {
 // Returns the leaves' words. The empty word is left out, since it would test nothing.
 pub fn WordTree.longest_words(self) -> List<Word> {
   claim result.sum(word => word.size) <= @max_steps
+  claim are_apart(result)
   claim every word in @words {
     word.size == 0 or any longest in result { word.is_prefix_of(longest) }
   }
@@ -116,6 +177,7 @@ pub fn WordTree.longest_words(self) -> List<Word> {
   var words = List<Word>()
   for node in 1..@nodes.size {
     invariant words.sum(word => word.size) == @nodes[..node].sum(done => done.steps())
+    invariant words == @leaves(node, root)
     invariant every done in 1..node {
       if @nodes[done].is_leaf { words.has(@words[done]) }
     }
@@ -163,4 +225,19 @@ proof fn leads_to_leaf(tree: WordTree, node: Int) {
   } by {
     leads_to_leaf(tree, child)
   }
+}
+
+proof fn new_leaf_takes_steps(tree: WordTree, parent: Size, input: Size, tests: [Word]) {
+  spec word = tree.words[parent] + [input]
+  spec others = tree.leaves(tree.nodes.size, parent)
+
+  require parent < tree.nodes.size, not tree.words.has(word)
+  require covers_all(tests, tree.words), covers(tests, word)
+
+  claim tree.steps - tree.nodes[parent].steps() + word.size <= step_count(tests)
+
+  prove every other in others { not word.is_prefix_of(other) }
+  prove every other in others { not other.is_prefix_of(tree.words[parent]) and other != word }
+  prove every other in others { not other.is_prefix_of(word) }
+  no_fewer_steps(tests, others + [word])
 }
