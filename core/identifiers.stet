@@ -1,7 +1,9 @@
 // Chooses the words that tell a minimal machine's states apart.
 
+import ./covering { covers_all, step_count }
 import ./machine { Machine, Word, output_at }
 import ./partition { Partition }
+import ./word_tree { WordTree, root }
 
 // The first `size` inputs of one of the words.
 pub data Prefix { word: Size, size: Size }
@@ -33,35 +35,144 @@ pub spec fn Identifiers.separate_all(self, machine: Machine) -> Bool {
   }
 }
 
-// Returns none as soon as the words have more than `max_inputs` inputs between them.
-//
-// Each word is for the two states that are hardest to tell apart, of those that the earlier words
-// leave alike. Such a word tends to settle many easier pairs too, which keeps W small.
-pub fn identify(machine: Machine, max_inputs: Size) -> Identifiers? {
-  claim if result is some(found) { found.separate_all(machine) }
+// The words that have been chosen so far. States that they leave alike form a group, and all name
+// one of them as its leader.
+data Search { identifiers: Identifiers, leaders: List<Size> }
+
+// Where the search is after it has chosen `count` words, if it needs that many. No limit comes into
+// it.
+spec fn search_after(machine: Machine, count: Int) -> Search? {
+  decreases count
+
+  if count <= 0 {
+    if Search.new(machine) returns search { return search }
+    return none
+  }
+
+  search = try search_after(machine, count - 1)
+  if are_all_alone(search.leaders) { return none }
+  if Partition.of(machine) returns partition
+      and search.next_word(machine, partition) returns word
+      and search.with_word(machine, word) returns next {
+    return next
+  }
+
+  none
+}
+
+// Whether these are what the search ends with, if nothing cuts it short.
+pub spec fn Identifiers.are_chosen_for(self, machine: Machine) -> Bool {
+  search_after(machine, @words.size) is some(search)
+    and are_all_alone(search.leaders)
+    and search.identifiers == self
+}
+
+// Returns none as soon as it would take more than `max_steps` steps to run the words.
+pub fn identify(machine: Machine, max_steps: Size) -> Identifiers? {
+  claim if result is some(found) {
+    found.separate_all(machine) and found.are_chosen_for(machine)
+  }
+
+  // It doesn't give up on words that could be run within the limit.
+  claim every chosen: Identifiers {
+    every tests: List<Word> {
+      if chosen.are_chosen_for(machine)
+          and covers_all(tests, chosen.words)
+          and step_count(tests) <= max_steps {
+        result is not none
+      }
+    }
+  }
 
   partition = Partition.of(machine)
-  var identifiers = Identifiers { words: [], by_state: List.filled(machine.size(), List<Prefix>()) }
-
-  // States that the words so far leave alike form a group, and all name one of them as its leader.
-  var leaders = List.filled(machine.size(), Size(0)), input_count = 0
-  while not are_all_alone(leaders) {
-    invariant every a in 0..leaders.size {
-      every b in 0..leaders.size {
-        leaders[a] == leaders[b] or identifiers.separate(machine, a, b)
+  var search = Search.new(machine), tree = WordTree.new(max_steps)
+  while not are_all_alone(search.leaders) {
+    invariant every a in 0..search.leaders.size {
+      every b in 0..search.leaders.size {
+        search.leaders[a] == search.leaders[b] or search.identifiers.separate(machine, a, b)
       }
     }
 
-    (one, other) = hardest_pair(partition, leaders) else panic("some group has two states")
-    word = partition.separating_word(machine, one, other)
-    input_count += word.size
-    if input_count > max_inputs { return none }
+    invariant search.leaders.size == machine.size()
+    invariant search_after(machine, search.identifiers.words.size) == search
+    invariant every tests: List<Word> {
+      if covers_all(tests, search.identifiers.words) and step_count(tests) <= max_steps {
+        tree.fits_in(tests)
+      }
+    }
 
-    needed = split_by_word(machine, word, edit leaders)
-    identifiers.add(machine, word, needed)
+    word = search.next_word(machine, partition)
+    prove every chosen: Identifiers {
+      if chosen.are_chosen_for(machine) {
+        (search.identifiers.words + [word]).is_prefix_of(chosen.words)
+      }
+    } by {
+      search_goes_on(machine, search.identifiers.words.size, chosen.words.size)
+    }
+
+    tree.add_suffix(root, word) catch _ { return none }
+    search = search.with_word(machine, word)
   }
 
-  identifiers
+  search.identifiers
+}
+
+fn Search.new(machine: Machine) -> Search {
+  Search {
+    identifiers: Identifiers { words: [], by_state: List.filled(machine.size(), List<Prefix>()) },
+    leaders: List.filled(machine.size(), Size(0)),
+  }
+}
+
+// Each word is for the two states that are hardest to tell apart, of those that the earlier words
+// leave alike. Such a word tends to settle many easier pairs too, which keeps W small.
+fn Search.next_word(self, machine: Machine, partition: Partition) -> Word {
+  (one, other) = hardest_pair(partition, @leaders) else panic("some group has two states")
+  partition.separating_word(machine, one, other)
+}
+
+fn Search.with_word(take self, machine: Machine, take word: Word) -> Search {
+  claim result.identifiers.words == @identifiers.words + [word]
+
+  var search = take self
+  needed = split_by_word(machine, word, edit search.leaders)
+  search.identifiers.add(machine, word, needed)
+  search
+}
+
+// A search that isn't over after `count` words keeps them and its next one until it ends.
+proof fn search_goes_on(machine: Machine, count: Int, later: Int) {
+  require count >= 0,
+    later >= 0,
+    search_after(machine, count) is not none,
+    search_after(machine, later) is not none
+  decreases max(count, later)
+
+  claim if search_after(machine, count) is some(search)
+      and search_after(machine, later) is some(end) {
+    if later < count {
+      not are_all_alone(end.leaders)
+    } else if later > count {
+      partition = Partition.of(machine)
+      (search.identifiers.words + [search.next_word(machine, partition)]).is_prefix_of(
+        end.identifiers.words
+      )
+    } else {
+      true
+    }
+  }
+
+  if later + 1 < count { search_goes_on(machine, count - 1, later) }
+  if later > count + 1 { search_goes_on(machine, count, later - 1) }
+}
+
+pub proof fn only_one_choice(machine: Machine, one: Identifiers, other: Identifiers) {
+  require one.are_chosen_for(machine), other.are_chosen_for(machine)
+
+  claim one == other
+
+  search_goes_on(machine, one.words.size, other.words.size)
+  search_goes_on(machine, other.words.size, one.words.size)
 }
 
 fn are_all_alone(leaders: [Size]) -> Bool {
@@ -72,7 +183,7 @@ fn are_all_alone(leaders: [Size]) -> Bool {
 fn Identifiers.add(edit self, machine: Machine, take word: Word, needed: [Size]) {
   require needed.size == @by_state.size
 
-  claim @by_state.size == needed.size
+  claim @by_state.size == needed.size and @words == old @words + [old word]
   claim every a in 0..needed.size {
     every b in 0..needed.size {
       if (old self).separate(machine, a, b) or machine.differ_within(a, b, old word, needed[a]) {
