@@ -5,12 +5,12 @@
 // `extra_states + 1` further inputs. Those that use all of the further inputs are outer probes, and
 // only have to confirm their own state. The rest are inner probes, and get all of W.
 
-part wp_theorem
+part wp_definition, wp_theorem
 
+import ./covering { are_apart, covers, covers_all }
 import ./identifiers { Identifiers, identify }
-import ./machine {
-  AnyWord, Machine, Word, one_more_input, runs_in_two_parts, same_outputs_in_parts, start_state,
-}
+import ./machine { AnyWord, Machine, Word, runs_in_two_parts, same_outputs_in_parts, start_state }
+import ./routes { Routes, lead_apart }
 import ./word_tree { Full, WordTree, root }
 
 // The probes are the first nodes of the tree, so a probe's position in its list is also its node.
@@ -32,11 +32,15 @@ pub spec fn expose_all_faults(tests: [Word], model: Machine, extra_states: Int) 
 pub fn generate(machine: Machine, extra_states: Size, max_steps: Size) -> List<Word> fails Full {
   claim if succeeds { result.sum(word => word.size) <= max_steps }
   claim if succeeds { expose_all_faults(result, machine, extra_states) }
+  claim if succeeds {
+    is_wp_suite(result, machine, extra_states) and are_apart(result)
+  }
 
   if is_plainly_too_large(machine, extra_states, max_steps) { fail Full {} }
 
   var tree = WordTree.new(max_steps)
-  var probes = reach_states(machine, edit tree)
+  routes = Routes.of(machine)
+  var probes = reach_states(machine, routes, edit tree)
   branch_count = tree.leaf_count()
   extend_probes(machine, extra_states, edit probes, edit tree)
 
@@ -49,10 +53,9 @@ pub fn generate(machine: Machine, extra_states: Size, max_steps: Size) -> List<W
   proof more_words_keep_probes(machine, extra_states, probes, probe_words, tree.words)
 
   tests = tree.longest_words()
-  proof longest_words_suffice(
-    Plan { model: machine, extra_states, probes, identifiers, words: tree.words },
-    tests,
-  )
+  spec plan = Plan { model: machine, extra_states, probes, identifiers, words: tree.words }
+  proof longest_words_suffice(plan, tests)
+  proof plan_has_every_word(plan, routes.words, tests)
   tests
 }
 
@@ -69,51 +72,26 @@ fn is_plainly_too_large(machine: Machine, extra_states: Size, max_steps: Size) -
 }
 
 // Adds a shortest word for each state to an empty tree.
-fn reach_states(machine: Machine, edit tree: WordTree) -> List<Probe> fails Full {
+fn reach_states(machine: Machine, routes: Routes, edit tree: WordTree) -> List<Probe> fails Full {
   proved require tree.words.size == 1
+  proved require routes.list.size == machine.size()
+    and lead_apart(machine, routes.list, routes.words)
 
   claim tree.max_steps == old tree.max_steps
   claim if succeeds {
-    result.size == tree.words.size == machine.size()
+    tree.words == routes.words
+      and result.size == machine.size()
       and lead_to_their_states(machine, result, tree.words)
       and begin_with_each_state(machine, result)
   }
 
-  var probes: List<Probe> = [Probe { state: start_state, further: 0 }]
-  var reached = Set<Size>.of([start_state]), node: Size = root
-  while node < probes.size {
-    invariant tree.max_steps == old tree.max_steps and probes.size == tree.words.size
-    invariant lead_to_their_states(machine, probes, tree.words)
-    invariant every at, probe in probes {
-      probe.further == 0
-        and reached.has(probe.state)
-        and every other in 0..at { probes[other].state != probe.state }
-    }
+  for node in 1..routes.list.size {
+    invariant tree.max_steps == old tree.max_steps and tree.words == routes.words[..node]
 
-    for input in 0..machine.input_count {
-      invariant tree.max_steps == old tree.max_steps
-        and probes.size == tree.words.size
-        and node < probes.size
-      invariant lead_to_their_states(machine, probes, tree.words)
-      invariant every at, probe in probes {
-        probe.further == 0
-          and reached.has(probe.state)
-          and every other in 0..at { probes[other].state != probe.state }
-      }
-
-      target = machine.rows[probes[node].state][input].target
-      if reached.add(target) {
-        proof one_more_input(machine, tree.words[node], input)
-        _ = tree.add_input(node, input)
-        probes.push(Probe { state: target, further: 0 })
-      }
-    }
-
-    node += 1
+    _ = tree.add_input(routes.list[node].parent, routes.list[node].input)
   }
 
-  if probes.size != machine.size() { panic("every state of an explored machine can be reached") }
-  probes
+  routes.list.map(route => Probe { state: route.state, further: 0 })
 }
 
 // Follows each inner probe with each input, until only outer probes are left to follow.
