@@ -167,6 +167,29 @@ pub proof fn faulty_implementation_fails(
   }
 }
 
+// A suite keeps to my limit, and only a limit that it doesn't fit gets a refusal.
+pub proof fn suite_that_fits_is_not_refused(
+  model: Model<Int, Int>,
+  extra_states: Size,
+  max_steps: Size,
+  other_limit: Size,
+) {
+  claim if model.suite(extra_states, max_steps) returns suite {
+    suite.tests.sum(case => case.inputs.size) <= max_steps
+  }
+
+  claim if model.suite(extra_states, max_steps) returns suite
+      and model.suite(extra_states, other_limit) fails {
+    suite.tests.sum(case => case.inputs.size) > other_limit
+  }
+
+  if model.suite(extra_states, max_steps) returns suite {
+    spec words = wp.generate(model.machine, extra_states, max_steps)
+    prove suite.tests.map(case => case.inputs.size) == words.map(word => word.size)
+    prove suite.tests.sum(case => case.inputs.size) == words.sum(word => word.size)
+  }
+}
+
 // Every test expects just what my step function gives for its inputs, which are all among mine.
 pub proof fn tests_expect_what_was_written(written: Written, extra_states: Size, max_steps: Size) {
   claim if written.model() returns model and model.suite(extra_states, max_steps) returns suite {

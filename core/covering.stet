@@ -78,3 +78,97 @@ pub proof fn no_fewer_steps(tests: [Word], words: [Word]) {
     covered_word_takes_its_steps(tests, word)
   }
 }
+
+pub proof fn each_takes_its_share(tests: [Word], stem: [Size], words: [Word], least: Int) {
+  require are_apart(words),
+    every word in words {
+      stem.is_prefix_of(word) and steps_through(tests, word) >= least
+    }
+
+  claim steps_through(tests, stem) >= words.size * least
+  claim step_count(tests) >= steps_through(tests, stem)
+
+  steps_are_shared_out(tests, stem, words)
+}
+
+// What's left of each test that begins with a stem.
+pub spec fn rests_after(tests: [Word], stem: [Size]) -> [Word] {
+  claim step_count(result) <= steps_through(tests, stem)
+
+  tests.map(word => if stem.is_prefix_of(word) { word[stem.size..] } else { [] })
+}
+
+pub proof fn rests_cover(tests: [Word], stem: [Size], word: [Size]) {
+  require covers(tests, stem + word)
+
+  claim covers(rests_after(tests, stem), word)
+
+  prove every at, longer in tests {
+    if (stem + word).is_prefix_of(longer) {
+      stem.is_prefix_of(longer) and word.is_prefix_of(rests_after(tests, stem)[at])
+    }
+  }
+}
+
+// A word followed by each input in turn.
+pub spec fn extensions(word: [Size], input_count: Size) -> [Word] {
+  claim result.size == input_count and every input, longer in result { longer == word + [input] }
+  claim are_apart(result)
+
+  range_list(0, input_count).map(input => word + [Size(input)])
+}
+
+// The words that leave a tree by one input.
+pub spec fn ways_out(tree: [Word], input_count: Size) -> [Word] {
+  claim every word in result {
+    word.size > 0
+      and tree.has(word[..word.size - 1])
+      and word[word.size - 1] < input_count
+      and not tree.has(word)
+  }
+
+  all_extensions(tree, input_count).filter(word => not tree.has(word))
+}
+
+spec fn all_extensions(words: [Word], input_count: Size) -> [Word] {
+  claim result.size == words.size * input_count
+  claim every word in result {
+    word.size > 0 and words.has(word[..word.size - 1]) and word[word.size - 1] < input_count
+  }
+
+  claim if words.all_distinct(word => word) { result.all_distinct(word => word) }
+
+  last = words.last() else return []
+  all_extensions(words[..words.size - 1], input_count) + extensions(last, input_count)
+}
+
+// Of all the extensions of a tree's words, only one for each word but the empty one stays in it.
+pub proof fn enough_ways_out(tree: [Word], input_count: Size) {
+  spec exits = ways_out(tree, input_count)
+
+  require is_tree(tree), tree.has([])
+
+  claim are_apart(exits) and exits.size >= tree.size * input_count - (tree.size - 1)
+
+  spec inside = all_extensions(tree, input_count).filter(word => tree.has(word))
+  prove all_extensions(tree, input_count).all_distinct(word => word)
+  prove inside.all_distinct(word => word) and exits.all_distinct(word => word)
+  pigeonhole(inside + [[]], word => word, tree)
+  prove inside.size + exits.size == tree.size * input_count
+  prove every a in 0..exits.size {
+    every b in 0..exits.size { a == b or not exits[a].is_prefix_of(exits[b]) }
+  } by {
+    stays_in_tree(tree, exits[a], exits[b])
+  }
+}
+
+proof fn stays_in_tree(tree: [Word], prefix: [Size], word: [Size]) {
+  require is_tree(tree), word.size > 0, tree.has(word[..word.size - 1])
+
+  claim if prefix.is_prefix_of(word) { prefix == word or tree.has(prefix) }
+
+  if prefix.is_prefix_of(word) and prefix.size < word.size {
+    spec at = tree.find(word[..word.size - 1]) else 0
+    prove prefix.is_prefix_of(tree[at]) and tree.has(tree[at][..prefix.size])
+  }
+}

@@ -20,7 +20,7 @@ pub type WordTree {
   claim @words.size == @nodes.size and @nodes.size > 0 and @words[root].size == 0
   claim @nodes[root].parent == root
   claim every at, node in @nodes {
-    node.word_size == @words[at].size
+    node.word_size == @words[at].size <= at
       and (at == root or (node.parent < at and @words[at] == @words[node.parent] + [node.input]))
   }
   claim every at, node in @nodes {
@@ -81,6 +81,13 @@ spec fn WordTree.leaves(self, count: Int, left_out: Int) -> [Word] {
     + if last != left_out and @nodes[last].is_leaf { [@words[last]] } else { [] }
 }
 
+pub spec fn WordTree.all_leaves(self) -> [Word] {
+  claim are_apart(result)
+    and every word in result { @words.has(word) and word.size <= Size.max_items() }
+
+  @leaves(@nodes.size, -1)
+}
+
 pub const root = 0
 
 pub data Full {}
@@ -97,7 +104,15 @@ pub fn WordTree.new(max_steps: Size) -> WordTree {
   }
 }
 
-pub fn WordTree.leaf_count(self) -> Size { @nodes.count(node => node.is_leaf) }
+pub fn WordTree.leaf_count(self) -> Size {
+  claim result == @all_leaves().size
+
+  prove every count in 0..@nodes.size + 1 {
+    @leaves(count, -1).size == @nodes[..count].count(node => node.is_leaf)
+  }
+
+  @nodes.count(node => node.is_leaf)
+}
 
 // Returns the node for a node's word and one more input, adding it if it's new.
 pub fn WordTree.add_input(edit self, parent: Size, input: Size) -> Size fails Full {

@@ -5,10 +5,14 @@
 // `extra_states + 1` further inputs. Those that use all of the further inputs are outer probes, and
 // only have to confirm their own state. The rest are inner probes, and get all of W.
 
-part wp_definition, wp_theorem
+part wp_bounds, wp_definition, wp_theorem
 
-import ./covering { are_apart, covers, covers_all }
-import ./identifiers { Identifiers, identify }
+import ./covering {
+  are_apart, covered_word_takes_its_steps, covers, covers_all, each_takes_its_share,
+  enough_ways_out, extensions, is_tree, rests_after, rests_cover, step_count, steps_through,
+  ways_out,
+}
+import ./identifiers { Identifiers, identify, only_one_choice }
 import ./machine { AnyWord, Machine, Word, runs_in_two_parts, same_outputs_in_parts, start_state }
 import ./routes { Routes, lead_apart }
 import ./word_tree { Full, WordTree, root }
@@ -36,12 +40,22 @@ pub fn generate(machine: Machine, extra_states: Size, max_steps: Size) -> List<W
     is_wp_suite(result, machine, extra_states) and are_apart(result)
   }
 
+  // It doesn't refuse if there's any way to run the Wp method's words within the limit.
+  claim every rival: List<Word> {
+    if is_wp_suite(rival, machine, extra_states) and step_count(rival) <= max_steps { succeeds }
+  }
+
+  proof no_suite_is_smaller(machine, extra_states)
   if is_plainly_too_large(machine, extra_states, max_steps) { fail Full {} }
 
-  var tree = WordTree.new(max_steps)
   routes = Routes.of(machine)
+  spec method = Method { model: machine, extra_states, starts: routes.words }
+  proof starts_are_run(method)
+
+  var tree = WordTree.new(max_steps)
   var probes = reach_states(machine, routes, edit tree)
   branch_count = tree.leaf_count()
+  proof w_fits_in_each_share(method, tree.all_leaves(), max_steps)
   extend_probes(machine, extra_states, edit probes, edit tree)
 
   // Choosing W can take long for a machine whose suite is far too large, so it waits until the
@@ -49,6 +63,7 @@ pub fn generate(machine: Machine, extra_states: Size, max_steps: Size) -> List<W
   // shortest words, since each of its words will need a test of its own there.
   identifiers = identify(machine, max_steps / branch_count) else fail Full {}
   spec probe_words = tree.words
+  proof checks_are_run(method, identifiers, probes, probe_words)
   check_states(probes, identifiers, extra_states, edit tree)
   proof more_words_keep_probes(machine, extra_states, probes, probe_words, tree.words)
 
@@ -62,6 +77,8 @@ pub fn generate(machine: Machine, extra_states: Size, max_steps: Size) -> List<W
 // Each outer probe needs a test of its own, with more than `extra_states` steps. Counting those
 // refuses a huge allowance at once, even under a limit that's more than memory could hold.
 fn is_plainly_too_large(machine: Machine, extra_states: Size, max_steps: Size) -> Bool {
+  claim if result { least_steps(machine, extra_states) > max_steps }
+
   if machine.input_count == 0 { return false }
 
   // All the transitions but those that the shortest words take.
@@ -85,6 +102,12 @@ fn reach_states(machine: Machine, routes: Routes, edit tree: WordTree) -> List<P
       and begin_with_each_state(machine, result)
   }
 
+  claim every tests: List<Word> {
+    if (old tree).fits_in(tests) and covers_all(tests, routes.words) {
+      succeeds and tree.fits_in(tests)
+    }
+  }
+
   for node in 1..routes.list.size {
     invariant tree.max_steps == old tree.max_steps and tree.words == routes.words[..node]
 
@@ -101,6 +124,8 @@ fn extend_probes(
   edit probes: List<Probe>,
   edit tree: WordTree,
 ) fails Full {
+  spec method = Method { model: machine, extra_states, starts: old tree.words }
+
   proved require probes.size == tree.words.size == machine.size()
   proved require lead_to_their_states(machine, probes, tree.words)
     and begin_with_each_state(machine, probes)
@@ -110,6 +135,11 @@ fn extend_probes(
     lead_to_their_states(machine, probes, tree.words)
       and begin_with_each_state(machine, probes)
       and are_extended(machine, extra_states, probes, tree.words, probes.size)
+      and method.has_probes(probes, tree.words)
+  }
+
+  claim every tests: List<Word> {
+    if (old tree).fits_in(tests) and method.is_probed_by(tests) { succeeds and tree.fits_in(tests) }
   }
 
   var node: Size = root
@@ -121,6 +151,10 @@ fn extend_probes(
     // Each inner probe before this one has been followed by every input.
     invariant are_extended(machine, extra_states, probes, tree.words, node)
       and rise_by_one(probes, tree)
+    invariant method.has_probes(probes, tree.words)
+    invariant every tests: List<Word> {
+      if (old tree).fits_in(tests) and method.is_probed_by(tests) { tree.fits_in(tests) }
+    }
 
     probe = probes[node]
     if probe.further <= extra_states {
@@ -134,7 +168,12 @@ fn extend_probes(
           and rise_by_one(probes, tree)
         invariant probes[node] == probe
           and every done in 0..input { has_child(probes, tree.words, node, done) }
+        invariant method.has_probes(probes, tree.words)
+        invariant every tests: List<Word> {
+          if (old tree).fits_in(tests) and method.is_probed_by(tests) { tree.fits_in(tests) }
+        }
 
+        proof longer_probe_is_run(method, tree.words[node], probe.further, input)
         is_new = tree.add_input(node, input) == probes.size
         if is_new {
           probes.push(Probe {
@@ -158,7 +197,21 @@ fn check_states(probes: [Probe], identifiers: Identifiers, extra_states: Size, e
     are_checked(identifiers, extra_states, probes, tree.words, probes.size)
   }
 
+  claim every tests: List<Word> {
+    if (old tree).fits_in(tests)
+        and run_checks(tests, identifiers, extra_states, probes, old tree.words) {
+      succeeds and tree.fits_in(tests)
+    }
+  }
+
   for node, probe in probes {
+    invariant every tests: List<Word> {
+      if (old tree).fits_in(tests)
+          and run_checks(tests, identifiers, extra_states, probes, old tree.words) {
+        tree.fits_in(tests)
+      }
+    }
+
     invariant tree.grew_from(old tree)
       and are_checked(identifiers, extra_states, probes, tree.words, node)
 
@@ -181,7 +234,21 @@ fn add_all_of_w(identifiers: Identifiers, node: Size, edit tree: WordTree) fails
     every suffix in identifiers.words { tree.words.has(tree.words[node] + suffix) }
   }
 
-  for word in identifiers.words { tree.add_suffix(node, word) }
+  claim every tests: List<Word> {
+    if (old tree).fits_in(tests) and run_after(tests, old tree.words[node], identifiers.words) {
+      succeeds and tree.fits_in(tests)
+    }
+  }
+
+  for word in identifiers.words {
+    invariant every tests: List<Word> {
+      if (old tree).fits_in(tests) and run_after(tests, old tree.words[node], identifiers.words) {
+        tree.fits_in(tests)
+      }
+    }
+
+    tree.add_suffix(node, word)
+  }
 }
 
 fn add_prefixes(identifiers: Identifiers, state: Size, node: Size, edit tree: WordTree) fails Full {
@@ -192,7 +259,21 @@ fn add_prefixes(identifiers: Identifiers, state: Size, node: Size, edit tree: Wo
     every suffix in identifiers.spelled(state) { tree.words.has(tree.words[node] + suffix) }
   }
 
+  claim every tests: List<Word> {
+    if (old tree).fits_in(tests)
+        and run_after(tests, old tree.words[node], identifiers.spelled(state)) {
+      succeeds and tree.fits_in(tests)
+    }
+  }
+
   for at, prefix in identifiers.by_state[state] {
+    invariant every tests: List<Word> {
+      if (old tree).fits_in(tests)
+          and run_after(tests, old tree.words[node], identifiers.spelled(state)) {
+        tree.fits_in(tests)
+      }
+    }
+
     invariant tree.grew_from(old tree)
     invariant every done in 0..at {
       tree.words.has(tree.words[node] + identifiers.spelled(state)[done])

@@ -32,12 +32,12 @@ spec fn Method.has_probe(self, word: [Size], further: Int) -> Bool {
 }
 
 // The words that have to follow a probe: all of W, or just its own state's parts of W.
+spec fn checks(identifiers: Identifiers, extra_states: Int, state: Int, further: Int) -> [Word] {
+  if further <= extra_states { identifiers.words } else { identifiers.spelled(state) }
+}
+
 spec fn Method.checks(self, identifiers: Identifiers, word: [Size], further: Int) -> [Word] {
-  if further <= @extra_states {
-    identifiers.words
-  } else {
-    identifiers.spelled(@model.state_after(start_state, word))
-  }
+  checks(identifiers, @extra_states, @model.state_after(start_state, word), further)
 }
 
 // Any word with any count, to range over.
