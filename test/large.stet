@@ -48,6 +48,15 @@ fn is_refused(inputs: [Int], step: pure fn(Int, Int) -> (Int, Bool), extra_state
   false
 }
 
+fn just_fits(inputs: [Int], step: pure fn(Int, Int) -> (Int, Bool)) -> Bool {
+  model = conformance.explore(0, inputs, step)
+  suite = model.suite(extra_states: 0, max_steps: 200_000_000)
+  steps = suite.step_count()
+  if model.suite(extra_states: 0, max_steps: steps) != suite { return false }
+  _ = model.suite(extra_states: 0, max_steps: steps - 1) catch _ { return true }
+  false
+}
+
 fn main() {
   timed("a million states that minimise to ten", () => {
     model = conformance.explore(
@@ -69,6 +78,10 @@ fn main() {
   timed("a counter to 2,000", () => is_sound([0, 1], (x, y) => count(x, y, 2000), 0))
   timed("a clock of 10,000 ticks", () => is_sound([1], (x, y) => count(x, y, 10_000), 0))
   timed("100 inputs", () => is_sound(List.filled_by(100, i => i), (x, y) => guess(x, y, 100), 0))
+  timed(
+    "just fitting 10,000 scrambled states",
+    () => just_fits([0, 1, 2], (x, y) => scramble(x, y, 10_000)),
+  )
   timed(
     "refusing a counter to 500,000",
     () => is_refused([0, 1], (x, y) => count(x, y, 500_000), 0),

@@ -23,6 +23,19 @@ test "the limit on states is exact" {
   expect explore(0, [0], count_to_five, max_states: 0) fails TooManyStates { max_states: 0 }
 }
 
+test "the limit counts the reachable states, before any are merged" (recipe: Recipe) {
+  written = recipe.table()
+  count = written.reachable_states().size
+  model = explore(0, written.inputs(), (state, input) => written.step(state, input), count)
+  expect model.explored_state_count == count
+  expect explore(
+    0,
+    written.inputs(),
+    (state, input) => written.step(state, input),
+    count - 1,
+  ) fails TooManyStates { .. }
+}
+
 test "a model whose states never run out is refused at the limit" {
   expect explore(
     0,
@@ -56,6 +69,11 @@ test "states and outputs that can't be hashed are compared instead" {
   expect explore_by_equality(Set<Int>(), [1, 2, 3], toggle, max_states: 7) fails TooManyStates {
     ..,
   }
+}
+
+test "of two states that are equal, only the first is explored" {
+  model = explore_by_equality(0.0, [-1.0], (zero, factor) => (zero * factor, 1.0 / zero > 0.0))
+  expect model.explored_state_count == 1 and model.run([-1.0, -1.0]) == [true, true]
 }
 
 test "a state or an output that doesn't equal itself is refused" {
