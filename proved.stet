@@ -1,10 +1,10 @@
 // The package's rules, stated from end to end on the calls that a user makes. Nothing here is
 // compiled into a user's program.
 
-part proofs/end_to_end
+part proofs/by_equality, proofs/end_to_end
 
 import ./conformance { Model, Suite, explore, explore_by_equality }
-import ./core/behaviour { outputs_of, state_after, table_keeps_step }
+import ./core/behaviour { outputs_of, state_after, table_keeps_step, treats_equals_alike }
 import ./core/fewest { acts_as, none_is_smaller }
 import ./core/machine { AnyWord, Machine, Transition, start_state }
 import ./core/stepping { are_below, has_no_repeats, is_table_of, picked }

@@ -57,12 +57,23 @@ pub proof fn table_keeps_step<State: Equal, Input, Output: Equal>(
   decreases word.size
 
   claim word.size == 0 or states[machine.state_after(start_state, word)] == reached
-  claim are_below(numbers, outputs.size)
-    and picked(outputs, numbers) == outputs_of(start, picked(inputs, word), step)
+  claim every at, number in numbers {
+    number < outputs.size and outputs[number] == outputs_of(start, picked(inputs, word), step)[at]
+  }
 
   if word.size > 0 {
     spec before = word[..word.size - 1]
+    spec last = word[word.size - 1]
     table_keeps_step(machine, start, states, inputs, outputs, step, before)
     prove identical(picked(inputs, word)[..word.size - 1], picked(inputs, before))
+
+    spec number = machine.state_after(start_state, before)
+    spec transition = machine.rows[number][last]
+    spec copied = step(states[number], inputs[last])
+    spec real = step(state_after(start, picked(inputs, before), step), inputs[last])
+    prove states[transition.target] == copied.0 and outputs[transition.output] == copied.1
+    prove identical(copied, real) or copied == real
+    prove states[transition.target] == real.0 and outputs[transition.output] == real.1
+    prove identical(reached, real.0)
   }
 }
