@@ -102,6 +102,8 @@ pub fn explore<State: Key + Copy + Owned, Input: Key + Copy + Owned, Output: Key
 
   claim if succeeds { result.is_made_from(start, step) }
 
+  claim if max_states is none { never fails }
+
   alphabet = Set.of(inputs).into_list()
   var states = Set<State>(), outputs = Set<Output>()
   explored = tabulate(start, alphabet, edit states, edit outputs, max_states, step)
@@ -110,7 +112,8 @@ pub fn explore<State: Key + Copy + Owned, Input: Key + Copy + Owned, Output: Key
 
 // The same as `explore`, for types that have `==` but can't be hashed, such as those that hold a
 // Set or a float. It compares each state with all that came before, so it suits some thousands of
-// them.
+// them. States that are `==` count as one, so `step` mustn't depend on a Set's order or on the sign
+// of a zero.
 pub fn explore_by_equality<State: Equal + Copy + Owned, Input: Equal + Copy + Owned, Output: Equal + Copy + Owned>(
   start: State,
   inputs: [Input],
@@ -122,6 +125,8 @@ pub fn explore_by_equality<State: Equal + Copy + Owned, Input: Equal + Copy + Ow
   }
 
   claim if succeeds { result.is_made_from(start, step) }
+
+  claim if max_states is none { never fails TooManyStates }
 
   var alphabet = List<Input>()
   for input in inputs { _ = alphabet.number_of(input) }
@@ -204,7 +209,11 @@ fn minimal_model<Input: Owned, Output: Owned>(
 }
 
 // How many states are left once those that behave alike have been merged.
-pub fn Model.state_count(self) -> Size { @machine.size() }
+pub fn Model.state_count(self) -> Size {
+  claim result == @machine.rows.size
+
+  @machine.size()
+}
 
 // Returns the outputs that the model gives for these inputs, from its starting state. Returns none
 // if one of them isn't among the model's inputs.
