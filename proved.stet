@@ -122,11 +122,6 @@ pub proof fn correct_implementation_passes(
   }
 
   tests_expect_what_was_written(written, extra_states, max_steps)
-  if written.model() returns model and model.suite(extra_states, max_steps) returns suite {
-    prove every case in suite.tests { implementation.outputs(case.inputs) == case.expected } by {
-      alike_on(implementation, written.behaviour, written.inputs, case.inputs)
-    }
-  }
 }
 
 // One that passes every test behaves like my model, if it has no more states than the minimised
@@ -186,7 +181,6 @@ pub proof fn suite_that_fits_is_not_refused(
   if model.suite(extra_states, max_steps) returns suite {
     spec words = wp.generate(model.machine, extra_states, max_steps)
     prove suite.tests.map(case => case.inputs.size) == words.map(word => word.size)
-    prove suite.tests.sum(case => case.inputs.size) == words.sum(word => word.size)
   }
 }
 

@@ -65,7 +65,6 @@ pub proof fn table_keeps_step<State: Equal, Input, Output: Equal>(
     spec before = word[..word.size - 1]
     spec last = word[word.size - 1]
     table_keeps_step(machine, start, states, inputs, outputs, step, before)
-    prove identical(picked(inputs, word)[..word.size - 1], picked(inputs, before))
 
     spec number = machine.state_after(start_state, before)
     spec transition = machine.rows[number][last]
@@ -74,6 +73,5 @@ pub proof fn table_keeps_step<State: Equal, Input, Output: Equal>(
     prove states[transition.target] == copied.0 and outputs[transition.output] == copied.1
     prove identical(copied, real) or copied == real
     prove states[transition.target] == real.0 and outputs[transition.output] == real.1
-    prove identical(reached, real.0)
   }
 }

@@ -46,7 +46,6 @@ pub proof fn steps_are_shared_out(tests: [Word], stem: [Size], words: [Word]) {
     spec rest = tests[..tests.size - 1]
     steps_are_shared_out(rest, stem, words)
     one_more_test(rest, last, words)
-    prove tests == rest + [last]
   }
 }
 
@@ -74,9 +73,6 @@ pub proof fn no_fewer_steps(tests: [Word], words: [Word]) {
   claim step_count(words) <= step_count(tests)
 
   steps_are_shared_out(tests, [], words)
-  prove every word in words { word.size <= steps_through(tests, word) } by {
-    covered_word_takes_its_steps(tests, word)
-  }
 }
 
 pub proof fn each_takes_its_share(tests: [Word], stem: [Size], words: [Word], least: Int) {
@@ -102,12 +98,6 @@ pub proof fn rests_cover(tests: [Word], stem: [Size], word: [Size]) {
   require covers(tests, stem + word)
 
   claim covers(rests_after(tests, stem), word)
-
-  prove every at, longer in tests {
-    if (stem + word).is_prefix_of(longer) {
-      stem.is_prefix_of(longer) and word.is_prefix_of(rests_after(tests, stem)[at])
-    }
-  }
 }
 
 // A word followed by each input in turn.

@@ -21,7 +21,6 @@ pub proof fn earlier_sources_lead_to(machine: Machine, state: Int) {
   if state == start_state {
     is_reached_by(machine, [])
   } else {
-    prove has_earlier_source(machine.rows, state)
     prove every source in 0..state {
       every input, transition in machine.rows[source] {
         if transition.target == state { machine.can_reach(state) }
@@ -35,7 +34,6 @@ pub proof fn earlier_sources_lead_to(machine: Machine, state: Int) {
         }
       } by {
         one_more_input(machine, word.inputs, input)
-        is_reached_by(machine, word.inputs + [input])
       }
     }
   }
@@ -45,10 +43,6 @@ proof fn is_reached_by(machine: Machine, inputs: [Size]) {
   require machine.has_inputs(inputs)
 
   claim machine.can_reach(machine.state_after(start_state, inputs))
-
-  spec word = AnyWord { inputs }
-  prove machine.has_inputs(word.inputs)
-    and machine.state_after(start_state, word.inputs) == machine.state_after(start_state, inputs)
 }
 
 // Whether one machine gives the other's outputs for all of its inputs, from these two states.
@@ -77,7 +71,6 @@ pub proof fn none_is_smaller(machine: Machine, other: Machine) {
     every b in 0..a { stand_in(other, machine, a) != stand_in(other, machine, b) }
   } by {
     prove not machine.are_alike(a, b)
-    unfold machine.are_alike(a, b)
   }
 
   pigeonhole_in_range(
@@ -109,8 +102,6 @@ proof fn has_a_stand_in(machine: Machine, other: Machine, state: Int) {
         other.outputs(place, second.inputs) == machine.outputs(state, second.inputs)
       }
     } by {
-      spec both = AnyWord { inputs: first.inputs + second.inputs }
-      prove other.outputs(start_state, both.inputs) == machine.outputs(start_state, both.inputs)
       same_outputs_in_parts(other, start_state, machine, start_state, first.inputs, second.inputs)
     }
 

@@ -162,22 +162,11 @@ pub proof fn alike_states_stay_alike(machine: Machine, a: Int, b: Int, input: Si
 
   claim first.output == second.output and machine.are_alike(first.target, second.target)
 
-  alike_on(machine, a, b, [input])
   prove every word: AnyWord {
     if machine.has_inputs(word.inputs) {
       machine.outputs(first.target, word.inputs) == machine.outputs(second.target, word.inputs)
     }
   } by {
-    alike_on(machine, a, b, [input] + word.inputs)
     same_outputs_in_parts(machine, a, machine, b, [input], word.inputs)
   }
-}
-
-pub proof fn alike_on(machine: Machine, a: Int, b: Int, inputs: [Size]) {
-  require machine.are_alike(a, b), machine.has_inputs(inputs)
-
-  claim machine.outputs(a, inputs) == machine.outputs(b, inputs)
-
-  spec word = AnyWord { inputs }
-  prove machine.outputs(a, word.inputs) == machine.outputs(b, word.inputs)
 }

@@ -1,6 +1,6 @@
 // Merges the states of a machine that behave alike.
 
-import ./machine { AnyWord, Machine, Transition, alike_on, start_state }
+import ./machine { AnyWord, Machine, Transition, start_state }
 import ./partition { Partition }
 
 pub fn minimise(machine: Machine) -> Machine {
@@ -28,7 +28,7 @@ pub fn minimise(machine: Machine) -> Machine {
 
   merged = Machine { input_count: machine.input_count, rows }
 
-  // The partition isn't proved, so what came of it is checked.
+  // The partition is only proved not to split too much. That it splits enough is checked.
   if not is_merger(machine, merged, merged_into) { panic("merged states should behave alike") }
   prove every word: AnyWord { merged.agrees_on(machine, word.inputs) } by {
     merger_keeps_behaviour(machine, merged, merged_into, start_state, word.inputs)
@@ -38,7 +38,6 @@ pub fn minimise(machine: Machine) -> Machine {
   prove every a in 0..merged.size() {
     every b in 0..a { not merged.are_alike(a, b) }
   } by {
-    prove not machine.are_alike(kept[a].value, kept[b].value)
     merger_keeps_differences(machine, merged, merged_into, kept[a].value, kept[b].value)
   }
 
@@ -48,8 +47,6 @@ pub fn minimise(machine: Machine) -> Machine {
     prove every word: AnyWord {
       merged.state_after(start_state, word.inputs)
         == merged_into[machine.state_after(start_state, word.inputs)]
-    } by {
-      merger_keeps_behaviour(machine, merged, merged_into, start_state, word.inputs)
     }
   }
 
@@ -103,7 +100,6 @@ proof fn merger_keeps_differences(
         machine.outputs(a, word.inputs) == machine.outputs(b, word.inputs)
       }
     } by {
-      alike_on(merged, merged_into[a], merged_into[b], word.inputs)
       merger_keeps_behaviour(machine, merged, merged_into, a, word.inputs)
       merger_keeps_behaviour(machine, merged, merged_into, b, word.inputs)
     }

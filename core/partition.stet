@@ -72,11 +72,7 @@ fn Partition.split_by_outputs(edit self, machine: Machine) {
       alike_states_stay_alike(machine, a, b, input)
     }
 
-    for _, states in by_output {
-      invariant @is_sound(machine)
-
-      @split(states, input)
-    }
+    for _, states in by_output { @split(states, input) }
   }
 }
 
@@ -122,13 +118,11 @@ fn Partition.split_by_targets(edit self, machine: Machine) {
     first_new = @blocks.size
 
     for at, splitter in splitters {
-      invariant @is_sound(machine)
-        and @refines(earlier)
-        and are_empty(sources_by_input, machine.input_count)
+      // The splitters are blocks of the partition as it was when the round began.
+      invariant @is_sound(machine) and @refines(earlier)
 
       targets = @order[splitter.start..splitter.end]
       proof range_keeps_its_states(earlier, self, first_splitter + at)
-      prove has_all_alike(machine, targets)
       gather_sources(machine, arrivals, targets, edit sources_by_input)
       @split_by_sources(machine, edit sources_by_input)
     }
@@ -150,13 +144,6 @@ fn gather_sources(
     and every sources in sources_by_input { has_all_alike(machine, sources) }
 
   for done, target in targets {
-    invariant sources_by_input.size == machine.input_count
-      and every input, sources in sources_by_input {
-        every state in 0..machine.size() {
-          sources.has(state) == targets[..done].has(machine.rows[state][input].target)
-        }
-      }
-
     for at, arrival in arrivals[target] {
       invariant sources_by_input.size == machine.input_count
         and every input, sources in sources_by_input {
@@ -196,8 +183,6 @@ fn Partition.split_by_sources(
     and are_empty(sources_by_input, old sources_by_input.size)
 
   for input, edit sources in sources_by_input {
-    invariant @is_sound(machine) and @refines(old self)
-
     @split(sources, input)
     sources.clear()
   }
@@ -208,8 +193,6 @@ fn arrivals_by_target(machine: Machine) -> List<List<Arrival>> {
 
   var arrivals = List.filled(machine.size(), List<Arrival>())
   for source, row in machine.rows {
-    invariant are_arrivals(machine, arrivals, source, 0)
-
     for input, transition in row {
       invariant are_arrivals(machine, arrivals, source, input)
 
@@ -236,7 +219,6 @@ fn Partition.split(edit self, states: [Size], input: Size) {
   }
 
   for at, state in states {
-    invariant @is_valid() and @refines(old self) and @block_of == old @block_of
     invariant every other in 0..@order.size { @is_marked(other) == states[..at].has(other) }
 
     @mark(state)

@@ -191,7 +191,6 @@ pub fn WordTree.longest_words(self) -> List<Word> {
 
   var words = List<Word>()
   for node in 1..@nodes.size {
-    invariant words.sum(word => word.size) == @nodes[..node].sum(done => done.steps())
     invariant words == @leaves(node, root)
     invariant every done in 1..node {
       if @nodes[done].is_leaf { words.has(@words[done]) }
@@ -252,7 +251,5 @@ proof fn new_leaf_takes_steps(tree: WordTree, parent: Size, input: Size, tests: 
   claim tree.steps - tree.nodes[parent].steps() + word.size <= step_count(tests)
 
   prove every other in others { not word.is_prefix_of(other) }
-  prove every other in others { not other.is_prefix_of(tree.words[parent]) and other != word }
-  prove every other in others { not other.is_prefix_of(word) }
   no_fewer_steps(tests, others + [word])
 }

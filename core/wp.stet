@@ -151,10 +151,6 @@ fn extend_probes(
     // Each inner probe before this one has been followed by every input.
     invariant are_extended(machine, extra_states, probes, tree.words, node)
       and rise_by_one(probes, tree)
-    invariant method.has_probes(probes, tree.words)
-    invariant every tests: List<Word> {
-      if (old tree).fits_in(tests) and method.is_probed_by(tests) { tree.fits_in(tests) }
-    }
 
     probe = probes[node]
     if probe.further <= extra_states {
@@ -169,9 +165,6 @@ fn extend_probes(
         invariant probes[node] == probe
           and every done in 0..input { has_child(probes, tree.words, node, done) }
         invariant method.has_probes(probes, tree.words)
-        invariant every tests: List<Word> {
-          if (old tree).fits_in(tests) and method.is_probed_by(tests) { tree.fits_in(tests) }
-        }
 
         proof longer_probe_is_run(method, tree.words[node], probe.further, input)
         is_new = tree.add_input(node, input) == probes.size
@@ -240,15 +233,7 @@ fn add_all_of_w(identifiers: Identifiers, node: Size, edit tree: WordTree) fails
     }
   }
 
-  for word in identifiers.words {
-    invariant every tests: List<Word> {
-      if (old tree).fits_in(tests) and run_after(tests, old tree.words[node], identifiers.words) {
-        tree.fits_in(tests)
-      }
-    }
-
-    tree.add_suffix(node, word)
-  }
+  for word in identifiers.words { tree.add_suffix(node, word) }
 }
 
 fn add_prefixes(identifiers: Identifiers, state: Size, node: Size, edit tree: WordTree) fails Full {

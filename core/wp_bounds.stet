@@ -47,13 +47,6 @@ proof fn longer_probe_is_run(method: Method, word: [Size], further: Int, input: 
   claim every tests: List<Word> {
     if method.is_probed_by(tests) { covers(tests, word + [input]) }
   }
-
-  prove (word + [input])[..word.size] == word
-  prove every tests: List<Word> {
-    if method.is_probed_by(tests) { covers(tests, word + [input]) }
-  } by {
-    probe_is_run(method, tests, word + [input], further + 1)
-  }
 }
 
 proof fn checks_are_run(method: Method, identifiers: Identifiers, probes: [Probe], words: [Word]) {
@@ -69,11 +62,6 @@ proof fn checks_are_run(method: Method, identifiers: Identifiers, probes: [Probe
     }
   } by {
     only_one_choice(method.model, chosen, identifiers)
-    prove every node, probe in probes {
-      run_after(tests, words[node], checks(chosen, method.extra_states, probe.state, probe.further))
-    } by {
-      probe_is_checked(method, chosen, tests, words[node], probe.further)
-    }
   }
 }
 
@@ -95,7 +83,7 @@ proof fn no_suite_is_smaller(model: Machine, extra_states: Size) {
   }
 }
 
-// Each outer probe is a test of its own, or the start of some.
+// No outer probe is a prefix of another, so each needs a test of its own.
 proof fn outer_probes_take_steps(method: Method, tests: [Word]) {
   spec inputs = method.model.input_count
   spec starts = method.starts
@@ -110,13 +98,10 @@ proof fn outer_probes_take_steps(method: Method, tests: [Word]) {
   spec exits = ways_out(starts, inputs)
   enough_ways_out(starts, inputs)
   prove every word in exits { steps_through(tests, word) >= least } by {
-    prove method.has_probe(word[..word.size - 1], 0)
     probe_takes_steps(method, tests, word, 1)
   }
 
   each_takes_its_share(tests, [], exits, least)
-  prove least >= 0
-  prove exits.size * least >= (starts.size * inputs - (starts.size - 1)) * least
 }
 
 proof fn probe_takes_steps(method: Method, tests: [Word], word: [Size], further: Int) {
@@ -129,17 +114,16 @@ proof fn probe_takes_steps(method: Method, tests: [Word], word: [Size], further:
   claim steps_through(tests, word) >= inputs.power(left) * (method.extra_states + 1)
 
   if left == 0 {
+    // An outer probe is run, and has at least `extra_states + 1` inputs.
     probe_is_run(method, tests, word, further)
     covered_word_takes_its_steps(tests, word)
   } else {
     spec least = inputs.power(left - 1) * (method.extra_states + 1)
     prove every longer in extensions(word, inputs) { steps_through(tests, longer) >= least } by {
-      prove longer[..longer.size - 1] == word
       probe_takes_steps(method, tests, longer, further + 1)
     }
 
     each_takes_its_share(tests, word, extensions(word, inputs), least)
-    prove inputs.power(left) == inputs * inputs.power(left - 1)
   }
 }
 
@@ -147,9 +131,6 @@ proof fn probe_is_run(method: Method, tests: [Word], word: [Size], further: Int)
   require method.is_probed_by(tests), method.has_probe(word, further)
 
   claim covers(tests, word)
-
-  spec probe = Reading { word, further }
-  prove method.has_probe(probe.word, probe.further)
 }
 
 proof fn probe_is_checked(
@@ -162,9 +143,6 @@ proof fn probe_is_checked(
   require method.is_checked_by(tests, identifiers), method.has_probe(word, further)
 
   claim every suffix in method.checks(identifiers, word, further) { covers(tests, word + suffix) }
-
-  spec probe = Reading { word, further }
-  prove method.has_probe(probe.word, probe.further)
 }
 
 // What the second early refusal counts.
@@ -216,8 +194,6 @@ proof fn w_fits_in_a_share(
     prove every word in identifiers.words { covers(rests, word) } by {
       rests_cover(tests, branch, word)
     }
-
-    prove covers_all(rests, identifiers.words) and step_count(rests) <= share
   } else {
     each_takes_its_share(tests, [], branches, share + 1)
   }

@@ -101,12 +101,6 @@ proof fn plan_has_probe(plan: Plan, starts: [Word], word: [Size], further: Int) 
   if further > 0 {
     spec before = word[..word.size - 1]
     plan_has_probe(plan, starts, before, further - 1)
-    prove word == before + [word[word.size - 1]]
-    prove any node in 0..plan.probes.size {
-      plan.words[node] == before
-        and plan.probes[node].further < further
-        and has_child(plan.probes, plan.words, node, word[word.size - 1])
-    }
   }
 }
 
@@ -119,18 +113,5 @@ proof fn own_checks_are_run(plan: Plan, tests: [Word], node: Int) {
 
   claim every suffix in identifiers.spelled(plan.probes[node].state) {
     covers(tests, word + suffix)
-  }
-
-  if plan.probes[node].further <= plan.extra_states {
-    prove every suffix in identifiers.spelled(plan.probes[node].state) {
-      covers(tests, word + suffix)
-    } by {
-      prove suffix.size == 0 or any whole in identifiers.words { suffix.is_prefix_of(whole) }
-      prove every whole in identifiers.words {
-        if suffix.is_prefix_of(whole) { covers(tests, word + suffix) }
-      } by {
-        prove covers(tests, word + whole) and (word + suffix).is_prefix_of(word + whole)
-      }
-    }
   }
 }

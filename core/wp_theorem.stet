@@ -205,6 +205,7 @@ proof fn same_place_same_state(trial: Trial, inner: Int, node: Int) {
       // it.
       answers_as_its_state(trial, inner, word, prefix.size)
       if plan.probes[node].further <= plan.extra_states {
+        // It's an inner probe too.
         answers_as_its_state(trial, node, word, prefix.size)
       } else {
         prove plan.identifiers.spelled(state).has(word[..prefix.size])

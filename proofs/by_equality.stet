@@ -53,7 +53,6 @@ pub proof fn loose_tests_expect_what_was_written(
           }
         }
       } by {
-        prove model.machine.agrees_on(explored, AnyWord { inputs: words[at] }.inputs)
         table_keeps_step(
           explored,
           written.start,

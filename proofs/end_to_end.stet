@@ -24,7 +24,6 @@ proof fn answers_as_written(model: Model<Int, Int>, behaviour: Behaviour, word: 
       }
     }
   } by {
-    prove model.machine.agrees_on(explored, AnyWord { inputs: word }.inputs)
     table_keeps_step(
       explored,
       behaviour.start,
@@ -98,19 +97,6 @@ proof fn agrees_as_its_table(
 
   answers_as_written(model, written, word)
   table_runs_alike(implementation, states, model, word)
-  prove has_no_repeats(model.outputs)
-  numbers_match_values(
-    model.machine.outputs(start_state, word),
-    implementation.outputs(inputs),
-    model.outputs,
-  )
-}
-
-proof fn numbers_match_values(numbers: [Size], values: [Int], outputs: List<Int>) {
-  require has_no_repeats(outputs), are_below(numbers, outputs.size)
-
-  claim (values.map(value => number_of(value, outputs)) == numbers)
-    == (values == picked(outputs, numbers))
 }
 
 proof fn alike_as_its_table(
@@ -132,7 +118,6 @@ proof fn alike_as_its_table(
   } by {
     spec word = AnyWord { inputs: model.word_for(sequence.inputs) }
     prove picked(model.inputs, word.inputs) == sequence.inputs
-    prove implementation.numbered(states, model).agrees_on(model.machine, word.inputs)
     agrees_as_its_table(model, written, implementation, states, word.inputs)
   }
 }
@@ -154,16 +139,6 @@ proof fn acts_as_its_table(
   prove every word: AnyWord {
     if model.machine.has_inputs(word.inputs) { machine.agrees_on(model.machine, word.inputs) }
   } by {
-    alike_on(implementation, written, model.inputs, picked(model.inputs, word.inputs))
     agrees_as_its_table(model, written, implementation, states, word.inputs)
   }
-}
-
-proof fn alike_on(a: Behaviour, b: Behaviour, known: List<Int>, inputs: [Int]) {
-  require a.is_like(b, known), inputs.all(input => known.has(input))
-
-  claim a.outputs(inputs) == b.outputs(inputs)
-
-  spec sequence = Sequence { inputs }
-  prove a.outputs(sequence.inputs) == b.outputs(sequence.inputs)
 }
