@@ -3,6 +3,8 @@
 ## Open questions
 - The spec doesn't say what the size limit counts. Here it counts steps: the inputs of all the tests added up. A limit on the number of tests wouldn't bound the work, since a model with one input has one test, of any length.
 - The spec doesn't say what happens when a model's states never run out. Exploring takes an optional limit on states, and has none unless the caller gives one.
+- The spec doesn't say what happens when a step function tells apart two states that are `==`, as by a Set's order. Only the first is explored, so the tests may then expect what the step function wouldn't give. The package has only `==` to compare with and can't notice, so the rules below take it that equal states act alike.
+- The spec doesn't say whose suite has to fit. Here it's the one for the distinguishing sequences that this package chooses, and not the smallest that any choice would give.
 
 ## Rules that must always hold
 1. An implementation that behaves like my model passes every test.

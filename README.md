@@ -47,7 +47,7 @@ It prints `test 3, after [coin, coin, push, push]: expected false, but got true`
 | Call | What it does |
 |-|-|
 | `explore(start, inputs, step, max_states)` | Finds the reachable states, and merges those that behave alike. `max_states` is optional. Past it, this fails with `TooManyStates`. Without it, a model whose states never run out will use up memory. |
-| `explore_by_equality(…)` | The same, for types that have `==` but can't be hashed, such as those that hold a Set or a float. It suits some thousands of states. A NaN fails with `NotEqualToItself`. |
+| `explore_by_equality(…)` | The same, for types that have `==` but can't be hashed, such as those that hold a Set or a float. It suits some thousands of states. A NaN fails with `NotEqualToItself`. States that are `==` count as one, so `step` mustn't depend on a Set's order or on the sign of a zero. |
 | `model.state_count()` | The states of the minimised model. `explored_state_count` has the number before merging. |
 | `model.run(inputs)` | The model's outputs for these inputs, or none if it doesn't have one of them. |
 | `model.suite(extra_states, max_steps)` | A complete suite, whose `tests` each have `inputs` and `expected`. No test is a prefix of another. If they'd have more than `max_steps` inputs between them, it fails with `SuiteTooLarge`. |
@@ -62,19 +62,30 @@ Each extra state multiplies the suite by about the number of inputs. With four i
 Time grows with the square of the states if it takes a long run of inputs to tell them apart, as in a counter. The suite then does too, unless the model has only one input. Such a model takes two seconds at 10,000 states.
 
 ## What's proved
-The package turns your model into a table of numbers. These are proved of that table, for calls that return:
-- Any implementation within the allowance that gives the minimised table's outputs on a suite's tests gives them on every sequence of inputs. core/wp_theorem.stet has the argument.
-- A suite has at most `max_steps` steps.
-- The expected outputs are worked out by a function that's proved to give the table's outputs.
+proved.stet states these on the calls that you make, from your step function to the verdict of `first_mismatch`:
+- Each test uses only your inputs, and expects what your step function gives. So an implementation that behaves like your model passes.
+- One that passes behaves like your model on every sequence of your inputs, if it has at most `state_count() + extra_states` states. core/wp_theorem.stet has the argument.
+- `run` gives your step function's outputs, or none just when an input isn't one of yours.
+- Nothing that behaves like your model has fewer states than `state_count()`.
+- A suite has at most `max_steps` steps. If some limit gets you a suite, no limit that it fits is refused.
 
-`first_mismatch` is proved to return none just when the results are the expected ones, and otherwise to give the first test and step that differ, and how. That proof is checked for the types that the demo uses.
+These are proved too:
+- Every state of the minimised model can be reached, and no two behave alike.
+- A suite is refused only if no tests within the limit could run the Wp method's words. That's for the shortest words and the W that this package chooses, and another choice might need fewer steps. core/wp_definition.stet says which words those are.
+- Exploring never fails with `TooManyStates` unless you gave a limit.
+- `first_mismatch` returns none just when the results are the expected ones. Otherwise it gives the first test and step that differ, how they differ, and that test's inputs as far as that step.
 
-**Checked on every call:** the minimised table behaves like the explored one. The check is proved to be enough, and the package panics if it ever fails.
+**Where the proofs stop:**
+- They're about calls that return or are refused, and not about one that panics or runs out of memory.
+- Stet proves generic code for particular types. The first list is proved for every finite step function whose states, inputs and outputs are Ints, by either way of exploring. Your types run the same code.
+- For Sets and floats, it's proved only that each test expects what your step function gives, and only if that function treats equal states alike.
 
-**Only tested,** against slow, plain versions on generated machines:
-- The table matches your step function, and a suite's numbers are turned back into the right inputs and outputs.
-- Minimising leaves no two states that behave alike.
-- A suite that fits is never refused, and no test is a prefix of another.
-- Generation ends, and doesn't panic.
+**Checked on every call:** the states that were merged behave alike. The proofs above rest on that check, and the package panics if it ever fails.
 
-The guarantee is also tested from end to end, with every two-input, two-output machine of two states, every one of three states against a sample of models, and faults hidden behind extra states. A mismatch's `inputs` and its message are tested by examples.
+**Only tested,** on generated machines of up to 80 states and 8 inputs, and a few with thousands of states or more:
+- Exploring and generating end, and don't panic.
+- Every limit that's large enough gives the very same suite.
+
+Smaller generated machines, or examples, test the rest: that no test is a prefix of another, that W's words are as short as they can be, that `max_states` is exact, that an input that's listed twice counts once, that a NaN is refused, `step_count`, and the messages.
+
+The guarantee is also tested from end to end, with every two-input, two-output machine of two states, every one of three states against a sample of models, and faults hidden behind extra states.
