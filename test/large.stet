@@ -3,11 +3,17 @@
 import conformance
 
 data WrongAnswer { about: Text }
+data TooSlow { about: Text, took: Duration }
 
-fn timed<E>(name: Str, check: fn() -> Bool fails E) fails E | WrongAnswer {
+// Each check needs a few seconds at most, so this leaves room for a slow or busy machine.
+const patience = 60s
+
+fn timed<E>(name: Str, check: fn() -> Bool fails E) fails E | WrongAnswer | TooSlow {
   began = Clock.monotonic()
   if not check() { fail WrongAnswer { about: name } }
-  Console.print("{name}: {Clock.monotonic() - began}")
+  took = Clock.monotonic() - began
+  Console.print("{name}: {took}")
+  if took > patience { fail TooSlow { about: name, took } }
 }
 
 // Goes to a state that looks random, with one bit of output.
@@ -25,6 +31,12 @@ fn count(state: Int, amount: Int, size: Int) -> (Int, Bool) {
 // Only shows where it is when the input names its state, so W needs a word for each state.
 fn guess(state: Int, input: Int, size: Int) -> (Int, Bool) {
   ((state + input) % size, state == input)
+}
+
+// A button, which says as it's released whether it was held for long enough. Each state needs a
+// word of W to itself, and all of those begin with a long run of ticks.
+fn hold(ticks: Int, input: Int, size: Int) -> (Int, Bool) {
+  if input == 0 { (min(ticks + 1, size - 1), false) } else { (0, ticks == size - 1) }
 }
 
 fn is_sound(inputs: [Int], step: pure fn(Int, Int) -> (Int, Bool), extra_states: Size) -> Bool {
@@ -76,6 +88,7 @@ fn main() {
     () => is_sound([0, 1, 2, 3], (x, y) => scramble(x, y, 20), 6),
   )
   timed("a counter to 2,000", () => is_sound([0, 1], (x, y) => count(x, y, 2000), 0))
+  timed("a button held for 2,000 ticks", () => is_sound([0, 1], (x, y) => hold(x, y, 2000), 0))
   timed("a clock of 10,000 ticks", () => is_sound([1], (x, y) => count(x, y, 10_000), 0))
   timed("100 inputs", () => is_sound(List.filled_by(100, i => i), (x, y) => guess(x, y, 100), 0))
   timed(
