@@ -155,6 +155,8 @@ fn tabulate<State: Owned + Equal, Input: Owned, Output: Owned + Equal, States: N
       and result.can_reach_all()
   }
 
+  claim if max_states is none { never fails TooManyStates }
+
   var rows = List<List<Transition>>()
   _ = states.number_of(start)
   while rows.size < states.seen_count() {

@@ -1,5 +1,6 @@
 // Chooses the words that tell a minimal machine's states apart.
 
+import ./checkpoints { Checkpoints, are_reached_by }
 import ./covering { covers_all, step_count }
 import ./machine { Machine, Word, output_at }
 import ./partition { Partition }
@@ -37,7 +38,7 @@ pub spec fn Identifiers.separate_all(self, machine: Machine) -> Bool {
 
 // The words that have been chosen so far. States that they leave alike form a group, and all name
 // one of them as its leader.
-data Search { identifiers: Identifiers, leaders: List<Size> }
+data Search { identifiers: Identifiers, leaders: List<Size>, checkpoints: Checkpoints }
 
 // Where the search is after it has chosen `count` words, if it needs that many. No limit comes into
 // it.
@@ -51,7 +52,10 @@ spec fn search_after(machine: Machine, count: Int) -> Search? {
 
   search = try search_after(machine, count - 1)
   if are_all_alone(search.leaders) { return none }
-  if Partition.of(machine) returns partition
+
+  // `with_word` keeps the checkpoints right, and they're only tested here because it requires that.
+  if search.checkpoints.are_for(machine)
+      and Partition.of(machine) returns partition
       and search.next_word(machine, partition) returns word
       and search.with_word(machine, word) returns next {
     return next
@@ -93,8 +97,8 @@ pub fn identify(machine: Machine, max_steps: Size) -> Identifiers? {
       }
     }
 
-    invariant search.leaders.size == machine.size()
-    invariant search_after(machine, search.identifiers.words.size) == search
+    invariant search.leaders.size == machine.size() and search.checkpoints.are_for(machine)
+    invariant identical(search_after(machine, search.identifiers.words.size), some(search))
     invariant every tests: List<Word> {
       if covers_all(tests, search.identifiers.words) and step_count(tests) <= max_steps {
         tree.fits_in(tests)
@@ -121,6 +125,7 @@ fn Search.new(machine: Machine) -> Search {
   Search {
     identifiers: Identifiers { words: [], by_state: List.filled(machine.size(), List<Prefix>()) },
     leaders: List.filled(machine.size(), Size(0)),
+    checkpoints: Checkpoints.new(),
   }
 }
 
@@ -132,10 +137,13 @@ fn Search.next_word(self, machine: Machine, partition: Partition) -> Word {
 }
 
 fn Search.with_word(take self, machine: Machine, take word: Word) -> Search {
+  proved require @checkpoints.are_for(machine)
+
   claim result.identifiers.words == @identifiers.words + [word]
+  claim result.checkpoints.are_for(machine)
 
   var search = take self
-  needed = split_by_word(machine, word, edit search.leaders)
+  needed = split_by_word(machine, word, edit search.leaders, edit search.checkpoints)
   search.identifiers.add(machine, word, needed)
   search
 }
@@ -215,23 +223,31 @@ fn hardest_pair(partition: Partition, leaders: [Size]) -> (Size, Size)? {
 
 // Runs the word from every state, and splits the groups by their outputs. Returns how much of the
 // word each state needs: up to the last input that split its group.
-fn split_by_word(machine: Machine, word: [Size], edit leaders: List<Size>) -> List<Size> {
+fn split_by_word(
+  machine: Machine,
+  word: [Size],
+  edit leaders: List<Size>,
+  edit checkpoints: Checkpoints,
+) -> List<Size> {
   require leaders.size == machine.size()
+  proved require checkpoints.are_for(machine)
 
   claim result.size == machine.size() and leaders.size == machine.size()
+  claim checkpoints.are_for(machine)
   claim explains_splits(machine, word, result, old leaders, leaders)
 
   var needed = List.filled(machine.size(), Size(0))
-  var reached = List.filled_by(machine.size(), state => Size(state))
-  for at, input in word {
-    invariant needed.size == machine.size()
-      and leaders.size == machine.size()
-      and reached.size == machine.size()
-    invariant every state, now in reached { now == machine.state_after(state, word[..at]) }
+
+  // What an earlier word has already run can't split a group again.
+  (done, resumed) = checkpoints.latest(machine, word)
+  var reached = resumed
+  for at in done..word.size {
+    invariant needed.size == machine.size() and leaders.size == machine.size()
+    invariant are_reached_by(machine, word[..at], reached) and checkpoints.are_for(machine)
     invariant every size in needed { size <= at }
     invariant explains_splits(machine, word, needed, old leaders, leaders)
 
-    transitions = reached.map(state => machine.rows[state][input])
+    transitions = reached.map(state => machine.rows[state][word[at]])
     prove every state, transition in transitions {
       transition.output == machine.outputs(state, word)[at]
     } by {
@@ -239,6 +255,7 @@ fn split_by_word(machine: Machine, word: [Size], edit leaders: List<Size>) -> Li
     }
 
     reached = transitions.map(transition => transition.target)
+    checkpoints.note(machine, word[..at + 1], reached)
     was_split = split_by_outputs(transitions.map(transition => transition.output), edit leaders)
     needed =
       List.filled_by(needed.size, state => if was_split[state] { at + 1 } else { needed[state] })

@@ -29,6 +29,26 @@ test "one word serves a whole counter, and each state needs only part of it" {
   expect identify(counter(4), 2) is none
 }
 
+// Its first input counts up to the end, and its second says whether that was reached.
+fn button(size: Size) -> Machine {
+  rows = List.filled_by(
+    size,
+    count => [
+      Transition { target: min(count + 1, size - 1), output: 0 },
+      Transition { target: 0, output: Int(count == size - 1) },
+    ].list(),
+  )
+
+  Machine { input_count: 2, rows }
+}
+
+test "words that resume from a checkpoint still split off one state each" {
+  identifiers = identify(button(70), 10_000) else panic("the words have 2,415 inputs")
+  expect identifiers.words == List.filled_by(69, at => List.filled(68 - at, Size(0)) + [1])
+  expect identifiers.by_state.map(prefixes => prefixes.size)
+    == List.filled_by(70, state => min(state + 1, 69))
+}
+
 test "a machine with one state needs no words" {
   expect identify(counter(1), 0) == Identifiers { words: [], by_state: [[]] }
 }

@@ -104,6 +104,29 @@ pub fn WordTree.new(max_steps: Size) -> WordTree {
   }
 }
 
+pub fn WordTree.of(words: [Word], max_steps: Size) -> WordTree fails Full {
+  claim if succeeds {
+    (every word in words { result.words.has(word) }) and covers_all(words, result.words)
+  }
+
+  claim every tests: List<Word> {
+    if covers_all(tests, words) and step_count(tests) <= max_steps { succeeds }
+  }
+
+  var tree = WordTree.new(max_steps)
+  for at, word in words {
+    invariant tree.max_steps == max_steps and covers_all(words, tree.words)
+    invariant every done in 0..at { tree.words.has(words[done]) }
+    invariant every tests: List<Word> {
+      if covers_all(tests, words) and step_count(tests) <= max_steps { tree.fits_in(tests) }
+    }
+
+    tree.add_suffix(root, word)
+  }
+
+  tree
+}
+
 pub fn WordTree.leaf_count(self) -> Size {
   claim result == @all_leaves().size
 
@@ -163,6 +186,10 @@ pub fn WordTree.add_suffix(edit self, node: Size, suffix: [Size]) fails Full {
 
   claim @grew_from(old self)
   claim if succeeds { @words.has(old @words[node] + suffix) }
+  claim every added in old @words.size..@words.size {
+    @words[added].is_prefix_of(old @words[node] + suffix)
+  }
+
   claim every tests: List<Word> {
     if (old self).fits_in(tests) and covers(tests, old @words[node] + suffix) {
       succeeds and @fits_in(tests)
@@ -172,12 +199,53 @@ pub fn WordTree.add_suffix(edit self, node: Size, suffix: [Size]) fails Full {
   var last = node
   for at, input in suffix {
     invariant last < @words.size and @words[last] == old @words[node] + suffix[..at]
+    invariant every added in old @words.size..@words.size {
+      @words[added].is_prefix_of(old @words[node] + suffix)
+    }
+
     invariant every tests: List<Word> {
       if (old self).fits_in(tests) and covers(tests, old @words[node] + suffix) { @fits_in(tests) }
     }
 
     prove (@words[last] + [input]).is_prefix_of(old @words[node] + suffix)
     last = @add_input(last, input)
+  }
+}
+
+// Adds a node's word followed by each of another tree's words. What those share is only walked
+// once.
+pub fn WordTree.graft(edit self, node: Size, suffixes: WordTree) fails Full {
+  require node < @nodes.size
+
+  claim @grew_from(old self)
+  claim if succeeds {
+    every suffix in suffixes.words { @words.has(old @words[node] + suffix) }
+  }
+
+  claim every tests: List<Word> {
+    if (old self).fits_in(tests)
+        and every suffix in suffixes.words { covers(tests, old @words[node] + suffix) } {
+      succeeds and @fits_in(tests)
+    }
+  }
+
+  var copies = List.filled(suffixes.nodes.size, node)
+  for at in 1..suffixes.nodes.size {
+    invariant @grew_from(old self) and copies.size == suffixes.nodes.size
+    invariant every done in 0..at {
+      copies[done] < @words.size and @words[copies[done]] == old @words[node] + suffixes.words[done]
+    }
+
+    invariant every tests: List<Word> {
+      if (old self).fits_in(tests)
+          and every suffix in suffixes.words { covers(tests, old @words[node] + suffix) } {
+        @fits_in(tests)
+      }
+    }
+
+    prove @words[copies[suffixes.nodes[at].parent]] + [suffixes.nodes[at].input]
+      == old @words[node] + suffixes.words[at]
+    copies[at] = @add_input(copies[suffixes.nodes[at].parent], suffixes.nodes[at].input)
   }
 }
 

@@ -23,3 +23,18 @@ test "it keeps just the words that no other extends, if they fit" (drawn: List<L
   expect longest_of(words, steps).sorted() == longest
   if steps > 0 { expect longest_of(words, steps - 1) fails Full {} }
 }
+
+test "grafting a tree is the same as adding each of its words in turn" (
+  stem: List<Letter>,
+  drawn: List<List<Letter>>,
+) {
+  suffixes = drawn.map(word => word.map(letter => Size(letter)))
+  var grafted = WordTree.of([stem.map(letter => Size(letter))], 1_000_000)
+  var added = copy grafted
+  for node in 0..=stem.size {
+    grafted.graft(node, WordTree.of(suffixes, 1_000_000))
+    for suffix in suffixes { added.add_suffix(node, suffix) }
+  }
+
+  expect grafted.longest_words() == added.longest_words()
+}

@@ -183,7 +183,7 @@ fn extend_probes(
 
 fn check_states(probes: [Probe], identifiers: Identifiers, extra_states: Size, edit tree: WordTree)
     fails Full {
-  proved require probes.size <= tree.words.size
+  proved require 0 < probes.size <= tree.words.size and probes[root].further == 0
 
   claim tree.grew_from(old tree)
   claim if succeeds {
@@ -197,6 +197,7 @@ fn check_states(probes: [Probe], identifiers: Identifiers, extra_states: Size, e
     }
   }
 
+  all_of_w = WordTree.of(identifiers.words, tree.max_steps)
   for node, probe in probes {
     invariant every tests: List<Word> {
       if (old tree).fits_in(tests)
@@ -210,30 +211,13 @@ fn check_states(probes: [Probe], identifiers: Identifiers, extra_states: Size, e
 
     spec before = tree
     if probe.further <= extra_states {
-      add_all_of_w(identifiers, node, edit tree)
+      tree.graft(node, all_of_w)
     } else {
       add_prefixes(identifiers, probe.state, node, edit tree)
     }
 
     prove every word in before.words { tree.words.has(word) }
   }
-}
-
-fn add_all_of_w(identifiers: Identifiers, node: Size, edit tree: WordTree) fails Full {
-  proved require node < tree.words.size
-
-  claim tree.grew_from(old tree)
-  claim if succeeds {
-    every suffix in identifiers.words { tree.words.has(tree.words[node] + suffix) }
-  }
-
-  claim every tests: List<Word> {
-    if (old tree).fits_in(tests) and run_after(tests, old tree.words[node], identifiers.words) {
-      succeeds and tree.fits_in(tests)
-    }
-  }
-
-  for word in identifiers.words { tree.add_suffix(node, word) }
 }
 
 fn add_prefixes(identifiers: Identifiers, state: Size, node: Size, edit tree: WordTree) fails Full {
