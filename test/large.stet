@@ -39,6 +39,13 @@ fn hold(ticks: Int, input: Int, size: Int) -> (Int, Bool) {
   if input == 0 { (min(ticks + 1, size - 1), false) } else { (0, ticks == size - 1) }
 }
 
+// A combination lock, which starts again at a wrong bit. Each state needs a word of W to itself,
+// and those have little in common.
+fn unlock(entered: Int, bit: Int, size: Int) -> (Int, Bool) {
+  if bit != scramble(entered, 0, 2).0 { return (0, false) }
+  ((entered + 1) % size, entered == size - 1)
+}
+
 fn is_sound(inputs: [Int], step: pure fn(Int, Int) -> (Int, Bool), extra_states: Size) -> Bool {
   suite = conformance.explore(0, inputs, step).suite(extra_states, max_steps: 200_000_000)
   Console.print("{suite.tests.size.with_commas()} tests, {suite.step_count().with_commas()} steps")
@@ -99,6 +106,7 @@ fn main() {
     "refusing a counter to 500,000",
     () => is_refused([0, 1], (x, y) => count(x, y, 500_000), 0),
   )
+  timed("refusing a lock of 3,000 bits", () => is_refused([0, 1], (x, y) => unlock(x, y, 3000), 0))
   timed(
     "refusing 500,000 scrambled states",
     () => is_refused([0, 1], (x, y) => scramble(x, y, 500_000), 0),
