@@ -36,6 +36,13 @@ pub spec fn Identifiers.separate_all(self, machine: Machine) -> Bool {
   }
 }
 
+// Whether the others are these with more words, or none.
+pub spec fn Identifiers.are_start_of(self, others: Identifiers) -> Bool {
+  @words.is_prefix_of(others.words)
+    and @by_state.size == others.by_state.size
+    and every state, prefixes in @by_state { prefixes.is_prefix_of(others.by_state[state]) }
+}
+
 // The words that have been chosen so far. States that they leave alike form a group, and all name
 // one of them as its leader.
 data Search { identifiers: Identifiers, leaders: List<Size>, checkpoints: Checkpoints }
@@ -71,8 +78,15 @@ pub spec fn Identifiers.are_chosen_for(self, machine: Machine) -> Bool {
     and search.identifiers == self
 }
 
-// Returns none as soon as it would take more than `max_steps` steps to run the words.
-pub fn identify(machine: Machine, max_steps: Size) -> Identifiers? {
+// Returns none as soon as it would take more than `max_steps` steps to run the words, or when those
+// so far `are_too_many`. That's first asked once their tree has more than `trial_size` nodes, and
+// again each time that it doubles.
+pub fn identify(
+  machine: Machine,
+  max_steps: Size,
+  trial_size: Size,
+  are_too_many: pure fn(Identifiers) -> Bool,
+) -> Identifiers? {
   claim if result is some(found) {
     found.separate_all(machine) and found.are_chosen_for(machine)
   }
@@ -84,12 +98,13 @@ pub fn identify(machine: Machine, max_steps: Size) -> Identifiers? {
           and covers_all(tests, chosen.words)
           and step_count(tests) <= max_steps {
         result is not none
+          or any so_far: Identifiers { so_far.are_start_of(chosen) and are_too_many(so_far) }
       }
     }
   }
 
   partition = Partition.of(machine)
-  var search = Search.new(machine), tree = WordTree.new(max_steps)
+  var search = Search.new(machine), tree = WordTree.new(max_steps), next_trial: Int = trial_size
   while not are_all_alone(search.leaders) {
     invariant every a in 0..search.leaders.size {
       every b in 0..search.leaders.size {
@@ -109,9 +124,15 @@ pub fn identify(machine: Machine, max_steps: Size) -> Identifiers? {
     prove every chosen: Identifiers {
       if chosen.are_chosen_for(machine) {
         (search.identifiers.words + [word]).is_prefix_of(chosen.words)
+          and search.identifiers.are_start_of(chosen)
       }
     } by {
       search_goes_on(machine, search.identifiers.words.size, chosen.words.size)
+    }
+
+    if tree.node_count() > next_trial {
+      if are_too_many(search.identifiers) { return none }
+      next_trial = tree.node_count() * 2
     }
 
     tree.add_suffix(root, word) catch _ { return none }
@@ -140,7 +161,7 @@ fn Search.with_word(take self, machine: Machine, take word: Word) -> Search {
   proved require @checkpoints.are_for(machine)
 
   claim result.identifiers.words == @identifiers.words + [word]
-  claim result.checkpoints.are_for(machine)
+  claim @identifiers.are_start_of(result.identifiers) and result.checkpoints.are_for(machine)
 
   var search = take self
   needed = split_by_word(machine, word, edit search.leaders, edit search.checkpoints)
@@ -164,7 +185,7 @@ proof fn search_goes_on(machine: Machine, count: Int, later: Int) {
       partition = Partition.of(machine)
       (search.identifiers.words + [search.next_word(machine, partition)]).is_prefix_of(
         end.identifiers.words
-      )
+      ) and search.identifiers.are_start_of(end.identifiers)
     } else {
       true
     }
@@ -191,7 +212,7 @@ fn are_all_alone(leaders: [Size]) -> Bool {
 fn Identifiers.add(edit self, machine: Machine, take word: Word, needed: [Size]) {
   require needed.size == @by_state.size
 
-  claim @by_state.size == needed.size and @words == old @words + [old word]
+  claim (old self).are_start_of(self) and @words == old @words + [old word]
   claim every a in 0..needed.size {
     every b in 0..needed.size {
       if (old self).separate(machine, a, b) or machine.differ_within(a, b, old word, needed[a]) {

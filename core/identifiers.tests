@@ -8,6 +8,10 @@ fn minimal_machine(recipe: Recipe) -> Machine {
   minimise(Machine { input_count: recipe.input_count, rows })
 }
 
+fn identify_within(machine: Machine, max_steps: Size) -> Identifiers? {
+  identify(machine, max_steps, trial_size: 0, are_too_many: _ => false)
+}
+
 // It counts its second input up to the size, and only gives an output of 1 as it wraps round.
 fn counter(size: Size) -> Machine {
   rows = List.filled_by(
@@ -22,11 +26,11 @@ fn counter(size: Size) -> Machine {
 }
 
 test "one word serves a whole counter, and each state needs only part of it" {
-  identifiers = identify(counter(4), 3) else panic("three inputs are enough")
+  identifiers = identify_within(counter(4), 3) else panic("three inputs are enough")
   expect identifiers.words == [[1, 1, 1]]
   expect identifiers.by_state.map(prefixes => prefixes.map(prefix => prefix.size))
     == [[3], [3], [2], [1]]
-  expect identify(counter(4), 2) is none
+  expect identify_within(counter(4), 2) is none
 }
 
 // Its first input counts up to the end, and its second says whether that was reached.
@@ -43,19 +47,25 @@ fn button(size: Size) -> Machine {
 }
 
 test "words that resume from a checkpoint still split off one state each" {
-  identifiers = identify(button(70), 10_000) else panic("the words have 2,415 inputs")
+  identifiers = identify_within(button(70), 10_000) else panic("the words have 2,415 inputs")
   expect identifiers.words == List.filled_by(69, at => List.filled(68 - at, Size(0)) + [1])
   expect identifiers.by_state.map(prefixes => prefixes.size)
     == List.filled_by(70, state => min(state + 1, 69))
 }
 
+test "the search is only given up for its words so far once their tree passes the trial size" {
+  // The first word makes a tree of 70 nodes, and each of the other 68 adds one.
+  expect identify(button(70), 10_000, 136, so_far => so_far.words.size == 68) is none
+  expect identify(button(70), 10_000, 137, _ => true) == identify_within(button(70), 10_000)
+}
+
 test "a machine with one state needs no words" {
-  expect identify(counter(1), 0) == Identifiers { words: [], by_state: [[]] }
+  expect identify_within(counter(1), 0) == Identifiers { words: [], by_state: [[]] }
 }
 
 test "each state's prefixes tell it from every other state" (recipe: Recipe) {
   machine = minimal_machine(recipe)
-  identifiers = identify(machine, 1000) else panic("a small machine has short words")
+  identifiers = identify_within(machine, 1000) else panic("a small machine has short words")
   for state, prefixes in identifiers.by_state {
     words = prefixes.map(prefix => copy identifiers.words[prefix.word][..prefix.size])
     for other in 0..machine.size() {
@@ -67,7 +77,7 @@ test "each state's prefixes tell it from every other state" (recipe: Recipe) {
 
 test "no word is a prefix of another" (recipe: Recipe) {
   identifiers =
-    identify(minimal_machine(recipe), 1000) else panic("a small machine has short words")
+    identify_within(minimal_machine(recipe), 1000) else panic("a small machine has short words")
   for word in identifiers.words {
     expect identifiers.words.count(other => other.first_items(word.size) == word) == 1
   }

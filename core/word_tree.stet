@@ -127,6 +127,12 @@ pub fn WordTree.of(words: [Word], max_steps: Size) -> WordTree fails Full {
   tree
 }
 
+pub fn WordTree.node_count(self) -> Size {
+  claim result == @words.size
+
+  @nodes.size
+}
+
 pub fn WordTree.leaf_count(self) -> Size {
   claim result == @all_leaves().size
 

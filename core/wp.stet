@@ -61,8 +61,18 @@ pub fn generate(machine: Machine, extra_states: Size, max_steps: Size) -> List<W
   // Choosing W can take long for a machine whose suite is far too large, so it waits until the
   // probes are known to fit. It's also given up once it's too large to follow each branch of the
   // shortest words, since each of its words will need a test of its own there.
-  identifiers = identify(machine, max_steps / branch_count) else fail Full {}
+  //
+  // Each node of W's tree is run from every state. Once that work passes the limit, the words so
+  // far are tried on a copy of the tree, since they may already be too many.
   spec probe_words = tree.words
+  proof early_checks_are_run(method, probes, probe_words)
+  identifiers = identify(
+    machine,
+    max_steps / branch_count,
+    trial_size: max_steps / machine.size(),
+    are_too_many: so_far => trial_failure(probes, so_far, extra_states, tree) is not none,
+  ) else fail Full {}
+
   proof checks_are_run(method, identifiers, probes, probe_words)
   check_states(probes, identifiers, extra_states, edit tree)
   proof more_words_keep_probes(machine, extra_states, probes, probe_words, tree.words)
@@ -179,6 +189,26 @@ fn extend_probes(
 
     node += 1
   }
+}
+
+// How `check_states` would fail, if it would.
+fn trial_failure(
+  probes: [Probe],
+  identifiers: Identifiers,
+  extra_states: Size,
+  tree: WordTree,
+) -> Full? {
+  require 0 < probes.size <= tree.node_count() and probes[root].further == 0
+
+  claim every tests: List<Word> {
+    if tree.fits_in(tests) and run_checks(tests, identifiers, extra_states, probes, tree.words) {
+      result is none
+    }
+  }
+
+  var trial = copy tree
+  check_states(probes, identifiers, extra_states, edit trial) catch full { return full }
+  none
 }
 
 fn check_states(probes: [Probe], identifiers: Identifiers, extra_states: Size, edit tree: WordTree)

@@ -65,6 +65,39 @@ proof fn checks_are_run(method: Method, identifiers: Identifiers, probes: [Probe
   }
 }
 
+// Tests that run the checks of all of W also run those of the words that were chosen first.
+proof fn early_checks_are_run(method: Method, probes: [Probe], words: [Word]) {
+  require method.has_probes(probes, words), lead_to_their_states(method.model, probes, words)
+
+  claim every tests: List<Word> {
+    every chosen: Identifiers {
+      every so_far: Identifiers {
+        if method.is_probed_by(tests)
+            and method.is_checked_by(tests, chosen)
+            and so_far.are_start_of(chosen) {
+          run_checks(tests, so_far, method.extra_states, probes, words)
+        }
+      }
+    }
+  } by {
+    prove every node, probe in probes {
+      run_after(tests, words[node], checks(so_far, method.extra_states, probe.state, probe.further))
+    } by {
+      probe_is_run(method, tests, words[node], probe.further)
+      probe_is_checked(method, chosen, tests, words[node], probe.further)
+      early_prefixes_are_kept(so_far, chosen, probe.state)
+    }
+  }
+}
+
+proof fn early_prefixes_are_kept(so_far: Identifiers, chosen: Identifiers, state: Int) {
+  require so_far.are_start_of(chosen)
+
+  claim every at, suffix in so_far.spelled(state) {
+    at < chosen.spelled(state).size and (suffix.size == 0 or chosen.spelled(state)[at] == suffix)
+  }
+}
+
 // What the first early refusal counts: the outer probes, at `extra_states + 1` steps each.
 spec fn least_steps(model: Machine, extra_states: Size) -> Int {
   first_steps = model.size() * model.input_count - (model.size() - 1)
