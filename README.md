@@ -67,12 +67,13 @@ proved.stet states these on the calls that you make, from your step function to 
 - One that passes behaves like your model on every sequence of your inputs, if it has at most `state_count() + extra_states` states. core/wp_theorem.stet has the argument.
 - `run` gives your step function's outputs, or none just when an input isn't one of yours.
 - Nothing that behaves like your model has fewer states than `state_count()`.
+- Exploring is never refused unless you gave a limit on states.
 - A suite has at most `max_steps` steps. If some limit gets you a suite, no limit that it fits is refused.
 
 These are proved too:
 - Every state of the minimised model can be reached, and no two behave alike.
 - A suite is refused only if no tests within the limit could run the Wp method's words. That's for the shortest words and the W that this package chooses, and another choice might need fewer steps. core/wp_definition.stet says which words those are.
-- Exploring never fails with `TooManyStates` unless you gave a limit.
+- With Sets and floats too, exploring never fails with `TooManyStates` unless you gave a limit.
 - `first_mismatch` returns none just when the results are the expected ones. Otherwise it gives the first test and step that differ, how they differ, and that test's inputs as far as that step.
 
 **Where the proofs stop:**

@@ -60,6 +60,8 @@ pub fn Written.model(self) -> Model<Int, Int> {
     result.is_made_from(@behaviour.start, (state, input) => @behaviour.step(state, input))
   }
 
+  claim if @max_states is none { never fails }
+
   if @is_hashed {
     explore(@behaviour.start, @inputs, (state, input) => @behaviour.step(state, input), @max_states)
   } else {
