@@ -16,6 +16,7 @@
 ## Other rules
 - The same model, inputs and allowance always give the same suite, in the same order. So results can be brought back to a suite that's generated again.
 - An input that's listed twice counts once.
+- A NaN can be the start or an input, and the suite is right for it. But it equals nothing, so `run` doesn't find that input, and it counts each time that it's listed.
 - A model with no inputs has an empty suite.
 - `max_states` counts the reachable states before any are merged.
 - If the results stop early, a wrong output among them is reported ahead of the tests that have no result.

@@ -47,7 +47,7 @@ It prints `test 3, after [coin, coin, push, push]: expected false, but got true`
 | Call | What it does |
 |-|-|
 | `explore(start, inputs, step, max_states)` | Finds the reachable states, and merges those that behave alike. `max_states` is optional. Past it, this fails with `TooManyStates`. Without it, a model whose states never run out will use up memory. |
-| `explore_by_equality(…)` | The same, for types that have `==` but can't be hashed, such as those that hold a Set or a float. It suits some thousands of states. A NaN fails with `NotEqualToItself`. States that are `==` count as one, so `step` mustn't depend on a Set's order or on the sign of a zero. |
+| `explore_by_equality(…)` | The same, for types that have `==` but can't be hashed, such as those that hold a Set or a float. It suits some thousands of states. If `step` returns a NaN, it fails with `NotEqualToItself`. States that are `==` count as one, so `step` mustn't depend on a Set's order or on the sign of a zero. |
 | `model.state_count()` | The states of the minimised model. `explored_state_count` has the number before merging. |
 | `model.run(inputs)` | The model's outputs for these inputs, or none if it doesn't have one of them. |
 | `model.suite(extra_states, max_steps)` | A complete suite, whose `tests` each have `inputs` and `expected`. No test is a prefix of another. If they'd have more than `max_steps` inputs between them, it fails with `SuiteTooLarge`. |
@@ -87,6 +87,6 @@ These are proved too:
 - Exploring and generating end, and don't panic.
 - Every limit that's large enough gives the very same suite.
 
-Smaller generated machines, or examples, test the rest: that no test is a prefix of another, that W's words are as short as they can be, that `max_states` is exact, that an input that's listed twice counts once, that a NaN is refused, `step_count`, and the messages.
+Smaller generated machines, or examples, test the rest: that no test is a prefix of another, that W's words are as short as they can be, that `max_states` is exact, that an input that's listed twice counts once, what happens to a NaN, `step_count`, and the messages.
 
 The guarantee is also tested from end to end, with every two-input, two-output machine of two states, every one of three states against a sample of models, and faults hidden behind extra states.

@@ -89,6 +89,16 @@ test "a state or an output that doesn't equal itself is refused" {
   ) fails NotEqualToItself {}
 }
 
+test "a NaN is accepted as the start, or as an input, which then equals no other" {
+  nan = F64.infinity() - F64.infinity()
+  from_nan = explore_by_equality(nan, [1.0], (state, input) => (input, state.is_nan()))
+  expect from_nan.run([1.0, 1.0]) == [true, false]
+
+  model = explore_by_equality(0, [nan, 1.0, nan], (state, input) => (state, input.is_nan()))
+  expect model.suite(0, 100).tests.map(case => case.expected) == [[true], [false], [true]]
+  expect model.run([nan]) is none
+}
+
 test "both ways of exploring lead to the same suite" (recipe: Recipe) {
   written = recipe.table()
   inputs = written.inputs() + written.inputs()
