@@ -3,7 +3,7 @@
 ## Open questions
 - The spec doesn't say what the size limit counts. Here it counts steps: the inputs of all the tests added up. A limit on the number of tests wouldn't bound the work, since a model with one input has one test, of any length.
 - The spec doesn't say what happens when a model's states never run out. Exploring takes an optional limit on states, and has none unless the caller gives one.
-- The spec doesn't say what happens when a step function tells apart two states that are `==`, as by a Set's order. Only the first is explored, so the tests may then expect what the step function wouldn't give. The package has only `==` to compare with and can't notice, so the rules below take it that equal states act alike.
+- The spec doesn't say what happens when a step function tells apart two states or inputs that are `==`, as a cache does that drops a Map's oldest entry. Only the first is explored, so a correct implementation may then fail its suite, with no warning, and the rules below take it that equal values act alike. Should the package look for this? It could check each suite against `step`, and refuse one that differs. But `suite` would then need the step function, and would call it for every step of every test.
 - The spec doesn't say whose suite has to fit. Here it's the one for the distinguishing sequences that this package chooses, and not the smallest that any choice would give.
 
 ## Rules that must always hold
@@ -15,7 +15,7 @@
 
 ## Other rules
 - The same model, inputs and allowance always give the same suite, in the same order. So results can be brought back to a suite that's generated again.
-- An input that's listed twice counts once.
+- An input that's listed twice counts once, and so do 0.0 and -0.0.
 - A NaN can be the start or an input, and the suite is right for it. But it equals nothing, so `run` doesn't find that input, and it counts each time that it's listed.
 - A model with no inputs has an empty suite.
 - `max_states` counts the reachable states before any are merged.

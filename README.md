@@ -47,7 +47,7 @@ It prints `test 3, after [coin, coin, push, push]: expected false, but got true`
 | Call | What it does |
 |-|-|
 | `explore(start, inputs, step, max_states)` | Finds the reachable states, and merges those that behave alike. `max_states` is optional. Past it, this fails with `TooManyStates`. Without it, a model whose states never run out will use up memory. |
-| `explore_by_equality(…)` | The same, for types that have `==` but can't be hashed, such as those that hold a Set or a float. It suits some thousands of states. If `step` returns a NaN, it fails with `NotEqualToItself`. States that are `==` count as one, so `step` mustn't depend on a Set's order or on the sign of a zero. |
+| `explore_by_equality(…)` | The same, for types that have `==` but can't be hashed, such as those that hold a Map, a Set or a float. It suits some thousands of states. If `step` returns a NaN, it fails with `NotEqualToItself`. States or inputs that are `==` count as one. So `step` mustn't depend on the order of a Map or a Set, or on the sign of a zero, or else the tests may be wrong, with no warning. Keep an order that matters in a List. |
 | `model.state_count()` | The states of the minimised model. `explored_state_count` has the number before merging. |
 | `model.run(inputs)` | The model's outputs for these inputs, or none if it doesn't have one of them. |
 | `model.suite(extra_states, max_steps)` | A complete suite, whose `tests` each have `inputs` and `expected`. No test is a prefix of another. If they'd have more than `max_steps` inputs between them, it fails with `SuiteTooLarge`. |

@@ -111,9 +111,12 @@ pub fn explore<State: Key + Copy + Owned, Input: Key + Copy + Owned, Output: Key
 }
 
 // The same as `explore`, for types that have `==` but can't be hashed, such as those that hold a
-// Set or a float. It compares each state with all that came before, so it suits some thousands of
-// them. States that are `==` count as one, so `step` mustn't depend on a Set's order or on the sign
-// of a zero.
+// Map, a Set or a float. It compares each state with all that came before, so it suits some
+// thousands of them.
+//
+// States or inputs that are `==` count as one. So `step` mustn't depend on the order of a Map or a
+// Set, or on the sign of a zero, or else the tests may be wrong. Keep an order that matters in a
+// List.
 pub fn explore_by_equality<State: Equal + Copy + Owned, Input: Equal + Copy + Owned, Output: Equal + Copy + Owned>(
   start: State,
   inputs: [Input],

@@ -76,6 +76,29 @@ test "of two states that are equal, only the first is explored" {
   expect model.explored_state_count == 1 and model.run([-1.0, -1.0]) == [true, true]
 }
 
+test "of two inputs that are equal, only the first is sent" {
+  model = explore_by_equality(0, [0.0, -0.0], (state, zero) => (state, 1.0 / zero > 0.0))
+  expect model.suite(0, 100).tests.map(case => case.expected) == [[true]]
+}
+
+// A cache of two keys, which drops the older and says whether it had this one.
+fn look_up(keys: [Int], key: Int) -> (List<Int>, Bool) {
+  if keys.has(key) { return (copy keys, true) }
+  (copy keys.last_items(1) + [key], false)
+}
+
+test "an order that matters is explored if it's kept in a List, and not if it's a Map's" {
+  listed = explore(List<Int>(), [1, 2, 3], (keys, key) => look_up(keys, key))
+  expect listed.run([2, 1, 3, 2]) == [false, false, false, false]
+
+  mapped = explore_by_equality(Map<Int, Bool>(), [1, 2, 3], (cache, key) => {
+    (keys, was_there) = look_up(cache.keys(), key)
+    (Map.of(keys, kept => (kept, true)), was_there)
+  })
+
+  expect mapped.run([2, 1, 3, 2]) == [false, false, false, true]
+}
+
 test "a state or an output that doesn't equal itself is refused" {
   expect explore_by_equality(
     0.0,
