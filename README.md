@@ -87,6 +87,6 @@ These are proved too:
 - Exploring and generating end, and don't panic.
 - Every limit that's large enough gives the very same suite.
 
-Smaller generated machines, or examples, test the rest: that no test is a prefix of another, that W's words are as short as they can be, that `max_states` is exact, that an input that's listed twice counts once, what happens to a NaN, `step_count`, and the messages.
+Smaller generated machines, or examples, test the rest: that no test is a prefix of another, that each state's word and W's words are as short as they can be, that `max_states` is exact, that an input that's listed twice counts once, what happens to a NaN, `step_count`, and the messages.
 
 The guarantee is also tested from end to end, with every two-input, two-output machine of two states, every one of three states against a sample of models, and faults hidden behind extra states.

@@ -1,0 +1,14 @@
+import ../conformance { explore }
+import ../tests/machines { Recipe }
+
+test "no transition is a shortcut, so each state's word is a shortest one" (recipe: Recipe) {
+  written = recipe.table()
+  model = explore(0, written.inputs(), (state, input) => written.step(state, input))
+  routes = Routes.of(model.machine).list
+  var sizes = List.filled(model.state_count(), 0)
+  for route in routes[1..] { sizes[route.state] = sizes[routes[route.parent].state] + 1 }
+
+  for state, row in model.machine.rows {
+    for transition in row { expect sizes[transition.target] <= sizes[state] + 1 }
+  }
+}
