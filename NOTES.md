@@ -4,6 +4,8 @@
 - The spec doesn't say what the size limit counts. Here it counts steps: the inputs of all the tests added up. A limit on the number of tests wouldn't bound the work, since a model with one input has one test, of any length.
 - The spec doesn't say what happens when a model's states never run out. Exploring takes an optional limit on states, and has none unless the caller gives one.
 - The spec doesn't say what happens when a step function tells apart two states or inputs that are `==`, as a cache does that drops a Map's oldest entry. Only the first is explored, so a correct implementation may then fail its suite, with no warning, and the rules below take it that equal values act alike. Should the package look for this? It could check each suite against `step`, and refuse one that differs. But `suite` would then need the step function, and would call it for every step of every test.
+- The spec doesn't say how long generating may take. A model with one input takes time that grows with the square of its states, though its suite is one short test, so a clock of 86,400 ticks takes many minutes. Is that worth a second way to tell states apart, just for such models?
+- The spec gives no limit on memory. `max_steps` bounds it only loosely, so a limit of a billion can use up memory before it refuses. Should there be a separate limit?
 - The spec doesn't say whose suite has to fit. Here it's the one for the distinguishing sequences that this package chooses, and not the smallest that any choice would give.
 
 ## Rules that must always hold

@@ -59,7 +59,9 @@ Count the allowance from `state_count()`, and not from the states that you wrote
 ## Size and speed
 Each extra state multiplies the suite by about the number of inputs. With four inputs, 20 states and 6 extra take 7 million steps, and 50,000 states with none extra take 14 million. Each is written in about a second or less, in a few hundred MB. A counter with a million states is explored and minimised in under a second.
 
-Time grows with the square of the states if it takes a long run of inputs to tell them apart, as in a counter. The suite then does too, unless the model has only one input. Such a model takes two seconds at 10,000 states.
+Time grows with the square of the states if it takes a long run of inputs to tell them apart, as in a counter. The suite then does too, unless the model has only one input. Such a model takes a few seconds at 10,000 states, and half a minute at 30,000, whatever the limit.
+
+A refusal can cost as much as filling the limit: about two seconds and 500 MB for each 10 million steps. So choose a `max_steps` that your memory could hold.
 
 ## What's proved
 proved.stet states these on the calls that you make, from your step function to the verdict of `first_mismatch`:
@@ -67,25 +69,25 @@ proved.stet states these on the calls that you make, from your step function to 
 - One that passes behaves like your model on every sequence of your inputs, if it has at most `state_count() + extra_states` states. core/wp_theorem.stet has the argument.
 - `run` gives your step function's outputs, or none just when an input isn't one of yours.
 - Nothing that behaves like your model has fewer states than `state_count()`.
-- Exploring is never refused unless you gave a limit on states.
+- Exploring a model that has no NaN is never refused, unless you gave a limit on states.
 - A suite has at most `max_steps` steps. If some limit gets you a suite, no limit that it fits is refused.
 
 These are proved too:
 - Every state of the minimised model can be reached, and no two behave alike.
-- A suite is refused only if no tests within the limit could run the Wp method's words. That's for the shortest words and the W that this package chooses, and another choice might need fewer steps. core/wp_definition.stet says which words those are.
-- With Sets and floats too, exploring never fails with `TooManyStates` unless you gave a limit.
+- A suite is refused only if no tests within the limit could run the Wp method's words. That's for the word to each state and the W that this package chooses, and another choice might need fewer steps. core/wp_definition.stet says which words those are.
 - `first_mismatch` returns none just when the results are the expected ones. Otherwise it gives the first test and step that differ, how they differ, and that test's inputs as far as that step.
 
 **Where the proofs stop:**
 - They're about calls that return or are refused, and not about one that panics or runs out of memory.
 - Stet proves generic code for particular types. The first list is proved for every finite step function whose states, inputs and outputs are Ints, by either way of exploring. Your types run the same code.
-- For Sets and floats, it's proved only that each test expects what your step function gives, and only if that function treats equal states alike.
+- For Sets and floats, only one of those rules is proved: each test expects what your step function gives, provided that the function treats equal states alike.
 
 **Checked on every call:** the states that were merged behave alike. The proofs above rest on that check, and the package panics if it ever fails.
 
 **Only tested,** on generated machines of up to 80 states and 8 inputs, and a few with thousands of states or more:
 - Exploring and generating end, and don't panic.
 - Every limit that's large enough gives the very same suite.
+- A suite or a refusal takes time in proportion to the limit, for locks, buttons and grids.
 
 Smaller generated machines, or examples, test the rest: that no test is a prefix of another, that each state's word and W's words are as short as they can be, that `max_states` is exact, that an input that's listed twice counts once, what happens to a NaN, `step_count`, and the messages.
 

@@ -3,13 +3,18 @@
 ## 2027-01-06
 I added the package to an empty program, and ran the README's example. I tried optional, Text, List, Deque, Map and float types, a type with its own `equals`, and NaNs and both zeros in each position. I timed locks, timers, clocks, grids, shift registers and scrambled machines at several sizes, with up to 65,536 inputs. I read the claims and the guards, and ran `stet test --for 5m`. I found no panic, and no wrong suite but for the first gap below.
 
-### Bugs
+### Bugs, now fixed
 1. **A refusal takes minutes.** The limit is there so that a model which is too large is turned away, and that should cost no more than filling the limit. A combination lock with a code of 250 bits is refused in 4 s at `max_steps: 10_000_000`, but one of 4,096 bits took 165 s. A table that moves on a 300 by 300 grid, with a sensor in one corner, had no answer after 400 s at 100 million steps.
 2. **A suite that fits takes time that grows with the cube of the states.** README.md says the square. The model is a button with the inputs `tick` and `release`, where `release` says whether it was held for n ticks, and starts again. Its suite has 3n² steps. That took 1.2 s for n = 500 and 12 s for n = 1,000, and n = 3,000 was still at work after 290 s, when it reached a limit of 20 million steps. Other suites of that size take a second or two.
 3. **README.md says that a NaN fails with `NotEqualToItself`, and some don't.** `explore_by_equality` accepts one as the start, or among the inputs. The suites were right, but `run([nan])` is none, and a NaN that's listed twice counts twice.
 
+### Gaps in the claims, now closed
+- No claim said when `explore_by_equality` fails with `NotEqualToItself`, so refusing every model would have passed. It's now proved that a model of Ints is never refused for that.
+- The claim that no suite is wrongly refused takes each state's word from the code. That those are the shortest is now tested, but not proved.
+
 ### Named gaps, for the owner to decide
-- **States that are `==` but act differently get a wrong suite, with no warning.** README.md names Sets and zeros, but a Map is the likelier case. Model a cache of two keys as a Map that drops its oldest entry, with the inputs 1, 2 and 3 and one extra state. The model's own step function then fails: `test 16, after [2, 1, 3, 2]: expected true, but got false`.
+NOTES.md has these as open questions.
+- **States that are `==` but act differently get a wrong suite, with no warning.** A Map is the likeliest case, and README.md now names it. Model a cache of two keys as a Map that drops its oldest entry, with the inputs 1, 2 and 3 and one extra state. The model's own step function then fails: `test 16, after [2, 1, 3, 2]: expected true, but got false`.
 - **Inputs that are `==` count as one.** Given `[0.0, -0.0]`, no test sends -0.0, so a fault that only it shows is missed.
 - **A model with one input takes time that grows with the square of its states,** though its suite is one short test. A clock of 32,768 ticks took 32 s, and one of 86,400 had no answer after 400 s.
-- **The limit bounds memory only loosely.** Refusing the lock at 10 million steps took 780 MB, so a limit of a billion can use up memory before it's reached.
+- **The limit bounds memory only loosely.** Refusing a lock at 10 million steps takes up to 450 MB, so a limit of a billion can use up memory before it's reached.
