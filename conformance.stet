@@ -163,7 +163,10 @@ fn tabulate<State: Owned + Equal, Input: Owned, Output: Owned + Equal, States: N
   var rows = List<List<Transition>>()
   _ = states.number_of(start)
   while rows.size < states.seen_count() {
+    // The rows so far say what `step` does.
     invariant are_rows_of(rows, states.values(), inputs, outputs.values(), step)
+
+    // So that outputs are equal just when their numbers are.
     invariant has_no_repeats(outputs.values())
     invariant every later in 1..states.values().size { has_earlier_source(rows, later) }
     invariant states.values().size > 0 and identical(states.values()[0], start)
@@ -176,7 +179,11 @@ fn tabulate<State: Owned + Equal, Input: Owned, Output: Owned + Equal, States: N
     var row = List<Transition>()
     for at, input in inputs {
       invariant are_rows_of(rows, states.values(), inputs, outputs.values(), step)
+
+      // An output only gets a number if it has none yet.
       invariant has_no_repeats(outputs.values())
+
+      // Each state was reached from an earlier one, by a finished row or by this one.
       invariant every later in 1..states.values().size {
         has_earlier_source(rows, later)
           or (later > rows.size and row.any(transition => transition.target == later))

@@ -263,7 +263,6 @@ fn split_by_word(
   (done, resumed) = checkpoints.latest(machine, word)
   var reached = resumed
   for at in done..word.size {
-    invariant needed.size == machine.size() and leaders.size == machine.size()
     invariant are_reached_by(machine, word[..at], reached) and checkpoints.are_for(machine)
     invariant every size in needed { size <= at }
     invariant explains_splits(machine, word, needed, old leaders, leaders)

@@ -108,8 +108,6 @@ fn Partition.split_by_targets(edit self, machine: Machine) {
   arrivals = arrivals_by_target(machine)
   var sources_by_input = List.filled(machine.input_count, List<Size>()), first_new = 1
   while first_new < @blocks.size {
-    invariant @is_sound(machine) and are_empty(sources_by_input, machine.input_count)
-
     // States only move within their blocks, so each of these ranges keeps the states that it has
     // now, even if its block is split during the round.
     splitters = copy @blocks[first_new..]

@@ -117,9 +117,6 @@ pub fn WordTree.of(words: [Word], max_steps: Size) -> WordTree fails Full {
   for at, word in words {
     invariant tree.max_steps == max_steps and covers_all(words, tree.words)
     invariant every done in 0..at { tree.words.has(words[done]) }
-    invariant every tests: List<Word> {
-      if covers_all(tests, words) and step_count(tests) <= max_steps { tree.fits_in(tests) }
-    }
 
     tree.add_suffix(root, word)
   }
@@ -237,7 +234,6 @@ pub fn WordTree.graft(edit self, node: Size, suffixes: WordTree) fails Full {
 
   var copies = List.filled(suffixes.nodes.size, node)
   for at in 1..suffixes.nodes.size {
-    invariant @grew_from(old self) and copies.size == suffixes.nodes.size
     invariant every done in 0..at {
       copies[done] < @words.size and @words[copies[done]] == old @words[node] + suffixes.words[done]
     }

@@ -154,10 +154,6 @@ fn extend_probes(
 
   var node: Size = root
   while node < probes.size {
-    invariant tree.max_steps == old tree.max_steps
-      and probes.size == tree.words.size
-      and node <= probes.size
-
     // Each inner probe before this one has been followed by every input.
     invariant are_extended(machine, extra_states, probes, tree.words, node)
       and rise_by_one(probes, tree)

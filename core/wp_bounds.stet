@@ -79,22 +79,6 @@ proof fn early_checks_are_run(method: Method, probes: [Probe], words: [Word]) {
         }
       }
     }
-  } by {
-    prove every node, probe in probes {
-      run_after(tests, words[node], checks(so_far, method.extra_states, probe.state, probe.further))
-    } by {
-      probe_is_run(method, tests, words[node], probe.further)
-      probe_is_checked(method, chosen, tests, words[node], probe.further)
-      early_prefixes_are_kept(so_far, chosen, probe.state)
-    }
-  }
-}
-
-proof fn early_prefixes_are_kept(so_far: Identifiers, chosen: Identifiers, state: Int) {
-  require so_far.are_start_of(chosen)
-
-  claim every at, suffix in so_far.spelled(state) {
-    at < chosen.spelled(state).size and (suffix.size == 0 or chosen.spelled(state)[at] == suffix)
   }
 }
 
@@ -149,6 +133,8 @@ proof fn probe_takes_steps(method: Method, tests: [Word], word: [Size], further:
   if left == 0 {
     // An outer probe is run, and has at least `extra_states + 1` inputs.
     probe_is_run(method, tests, word, further)
+
+    // The test that runs it has at least that many steps.
     covered_word_takes_its_steps(tests, word)
   } else {
     spec least = inputs.power(left - 1) * (method.extra_states + 1)
