@@ -1,12 +1,7 @@
 # Notes
 
 ## Open questions
-- The spec doesn't say what the size limit counts. Here it counts steps: the inputs of all the tests added up. A limit on the number of tests wouldn't bound the work, since a model with one input has one test, of any length.
-- The spec doesn't say what happens when a model's states never run out. Exploring takes an optional limit on states, and has none unless the caller gives one.
-- The spec doesn't say what happens when a step function tells apart two states or inputs that are `==`, as a cache does that drops a Map's oldest entry. Only the first is explored, so a correct implementation may then fail its suite, with no warning, and the rules below take it that equal values act alike. Should the package look for this? It could check each suite against `step`, and refuse one that differs. But `suite` would then need the step function, and would call it for every step of every test.
-- The spec doesn't say how long generating may take. A model with one input takes time that grows with the square of its states, though its suite is one short test, so a clock of 86,400 ticks takes many minutes. Is that worth a second way to tell states apart, just for such models?
-- The spec gives no limit on memory. `max_steps` bounds it only loosely, so a limit of a billion can use up memory before it refuses. Should there be a separate limit?
-- The spec doesn't say whose suite has to fit. Here it's the one for the distinguishing sequences that this package chooses, and not the smallest that any choice would give.
+None.
 
 ## Rules that must always hold
 1. An implementation that behaves like my model passes every test.
@@ -14,6 +9,9 @@
 3. The minimised model behaves just like the one that I wrote, and no two of its states behave alike.
 4. I get a complete suite within my size limit, or a refusal. I never get part of a suite, and a suite that fits is never refused.
 5. My results pass only if they are exactly the expected ones. Otherwise I'm told the first place where they differ.
+6. An explanation's suspects are exactly the one-transition changes that give all my outputs.
+7. I'm told "passed" just when there's no mismatch, and never "unrepeatable" for a deterministic implementation that's reset.
+8. Any two suspects that behave differently give different outputs on some follow-up test.
 
 ## Other rules
 - The same model, inputs and allowance always give the same suite, in the same order. So results can be brought back to a suite that's generated again.
@@ -22,3 +20,9 @@
 - A model with no inputs has an empty suite.
 - `max_states` counts the reachable states before any are merged.
 - If the results stop early, a wrong output among them is reported ahead of the tests that have no result.
+- The model wouldn't pass a test that has an input which it lacks, or too few or too many expected outputs. So explaining refuses those too.
+- A test with no inputs is unfinished until it has its empty result, just as `first_mismatch` reports it.
+- In an explanation, all outputs that don't equal themselves, such as NaNs, count as one output. Otherwise an implementation that always gave a NaN would be unrepeatable.
+- In a suite that's explained, an input that doesn't equal itself stands for the model's one such input. If the model has several, there's no telling which is meant, so that test is refused.
+- A report lists the first 20 symptoms and the first 20 suspects, and says how many more there are.
+- An explanation that isn't faulty has no follow-up tests.
