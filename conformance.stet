@@ -2,6 +2,8 @@
 
 pub module
 
+import ./core/explaining { explain_run }
+import ./core/explanation
 import ./core/fewest { earlier_sources_lead_to, has_earlier_source }
 import ./core/machine { Machine, Transition, start_state }
 import ./core/minimise { minimise }
@@ -14,6 +16,9 @@ pub type Suite<Input: Owned, Output: Owned> = suite.Suite<Input, Output>
 pub type Test<Input: Owned, Output: Owned> = suite.Test<Input, Output>
 pub type Mismatch<Input: Owned, Output: Owned> = suite.Mismatch<Input, Output>
 pub type Difference<Output: Owned> = suite.Difference<Output>
+pub type Explanation<Input: Owned, Output: Owned> = explanation.Explanation<Input, Output>
+pub type Diagnosis<Input: Owned, Output: Owned> = explanation.Diagnosis<Input, Output>
+pub type InvalidTest = explanation.InvalidTest
 
 // A state machine that has been explored and minimised.
 pub type Model<Input: Owned, Output: Owned> {
@@ -273,7 +278,31 @@ pub fn Model.suite<Input: Owned + Copy, Output: Owned + Copy>(
   Suite { tests }
 }
 
-fn Model.outputs_for<Input: Owned, Output: Owned + Copy>(self, word: [Size]) -> List<Output> {
+// Takes the outputs that an implementation gave for each test, in the suite's order, and says what
+// went wrong, if anything. The suite may have been filtered or joined, but this fails if the model
+// wouldn't pass one of its tests.
+pub fn Model.explain<Input: Key + Copy + Owned, Output: Key + Copy + Owned>(
+  self,
+  suite: Suite<Input, Output>,
+  results: [List<Output>],
+) -> Explanation<Input, Output> fails InvalidTest {
+  explain_run(self, suite.tests, results, Set<Input>(), Set<Output>())
+}
+
+// The same as `explain`, for inputs or outputs that have `==` but can't be hashed. It compares each
+// with all that came before, so it suits some hundreds of different ones.
+pub fn Model.explain_by_equality<Input: Equal + Copy + Owned, Output: Equal + Copy + Owned>(
+  self,
+  suite: Suite<Input, Output>,
+  results: [List<Output>],
+) -> Explanation<Input, Output> fails InvalidTest {
+  explain_run(self, suite.tests, results, List<Input>(), List<Output>())
+}
+
+internal fn Model.outputs_for<Input: Owned, Output: Owned + Copy>(
+  self,
+  word: [Size],
+) -> List<Output> {
   claim @answers(word, result)
 
   @machine.run(start_state, word).map(output => @outputs[output])

@@ -1,0 +1,24 @@
+// README.md's turnstile, which the examples of explanations share.
+
+import conformance { Explanation, Model, Suite, explore }
+
+pub type Action = coin | push
+
+pub fn turnstile() -> Model<Action, Bool> {
+  explore(false, Action.all, (is_paid, action) => match action {
+    :coin => (true, false)
+    :push => (false, is_paid)
+  })
+}
+
+// Its tests are [push, push], [coin, coin, push] and [coin, push, push].
+pub fn turnstile_suite() -> Suite<Action, Bool> { turnstile().suite(0, 100) }
+
+// Each result is written with F for false and T for true.
+pub fn results_of(written: [Str]) -> List<List<Bool>> {
+  written.map(result => result.bytes.map(letter => letter == 'T'))
+}
+
+pub fn explained(written: [Str]) -> Explanation<Action, Bool> {
+  turnstile().explain(turnstile_suite(), results_of(written))
+}
