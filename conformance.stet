@@ -17,6 +17,7 @@ pub type Test<Input: Owned, Output: Owned> = suite.Test<Input, Output>
 pub type Mismatch<Input: Owned, Output: Owned> = suite.Mismatch<Input, Output>
 pub type Difference<Output: Owned> = suite.Difference<Output>
 pub type Explanation<Input: Owned, Output: Owned> = explanation.Explanation<Input, Output>
+pub type Disagreement<Input: Owned, Output: Owned> = explanation.Disagreement<Input, Output>
 pub type Diagnosis<Input: Owned, Output: Owned> = explanation.Diagnosis<Input, Output>
 pub type InvalidTest = explanation.InvalidTest
 

@@ -1,9 +1,10 @@
 // Reaches the verdict on a run of a suite.
 
 import ./codebook { Codebook }
-import ./explanation { Diagnosis, Explanation, InvalidTest }
+import ./explanation { Diagnosis, Disagreement, Explanation, InvalidTest }
 import ./machine { Machine, Word, start_state }
 import ./numbering { Numbering }
+import ./runs { Run, first_conflict }
 import ./suite { Test }
 import ../conformance { Model }
 
@@ -15,15 +16,30 @@ pub fn explain_run<Input: Equal + Copy + Owned, Output: Equal + Copy + Owned, In
   take no_inputs: Inputs,
   take no_outputs: Outputs,
 ) -> Explanation<Input, Output> fails InvalidTest {
-  _ = words_of(model, tests, no_inputs)
+  words = words_of(model, tests, no_inputs)
   if first_surplus(tests, results) is some(test_index) { return :surplus(test_index) }
 
   unfinished = unfinished_tests(tests, results)
-  if has_wrong_output(tests, results) {
-    return :faulty(Diagnosis { unfinished_count: unfinished.size })
+
+  // Tests can only disagree if one of them has a wrong output.
+  if not has_wrong_output(tests, results) {
+    first = unfinished.first() else return :passed
+    return :unfinished(unfinished.size, first)
   }
 
-  if unfinished.first() is some(first) { :unfinished(unfinished.size, first) } else { :passed }
+  var outputs = Codebook<Output, Outputs>.of(model.outputs, no_outputs)
+  runs = runs_of(words, results, edit outputs)
+  if first_conflict(runs) is some(conflict) {
+    return :unrepeatable(Disagreement {
+      earlier_test_index: conflict.earlier,
+      later_test_index: conflict.later,
+      inputs: copy tests[conflict.later].inputs[..conflict.step + 1],
+      earlier_output: results[conflict.earlier][conflict.step],
+      later_output: results[conflict.later][conflict.step],
+    })
+  }
+
+  :faulty(Diagnosis { unfinished_count: unfinished.size })
 }
 
 // Returns each test's inputs as numbers, if the model would pass them all.
@@ -43,6 +59,22 @@ fn words_of<Input: Equal + Copy + Owned, Output: Equal + Copy + Owned, Inputs: N
   }
 
   words
+}
+
+fn runs_of<Output: Equal + Owned, Outputs: Numbering<Output> + Owned>(
+  words: [Word],
+  results: [List<Output>],
+  edit outputs: Codebook<Output, Outputs>,
+) -> List<Run> {
+  var runs = List<Run>()
+  for at, given in results {
+    runs.push(Run {
+      inputs: copy words[at][..given.size],
+      outputs: given.map(output => outputs.number_of(output)),
+    })
+  }
+
+  runs
 }
 
 fn first_surplus<Input: Owned, Output: Owned>(

@@ -1,4 +1,4 @@
-import conformance { InvalidTest, Suite, Test, explore, explore_by_equality }
+import conformance { Disagreement, InvalidTest, Suite, Test, explore, explore_by_equality }
 import ./turnstile { Action, explained, results_of, turnstile, turnstile_suite }
 
 test "the expected results have passed" {
@@ -10,6 +10,25 @@ test "the expected results have passed" {
 test "a result with no test or too many outputs is surplus, even after a wrong output" {
   expect explained(["FF", "FFT", "FTF", ""]) is :surplus(3)
   expect explained(["TF", "FFTF"]) is :surplus(1)
+}
+
+test "tests that disagree after the same inputs are unrepeatable" {
+  expect explained(["FF", "FFT", "TTF"]) is :unrepeatable(found)
+    and found == Disagreement<Action, Bool> {
+      earlier_test_index: 1,
+      later_test_index: 2,
+      inputs: [:coin],
+      earlier_output: false,
+      later_output: true,
+    }
+}
+
+test "an implementation that always gives a NaN is faulty, and not unrepeatable" {
+  nan = F64.infinity() - F64.infinity()
+  model = explore_by_equality(0, [1.0], (state, input) => (state, input))
+  twice = Suite { tests: model.suite(0, 100).tests + model.suite(0, 100).tests }
+  expect model.explain_by_equality(twice, [[nan], [nan]]) is :faulty(_)
+  expect model.explain_by_equality(twice, [[nan], [2.0]]) is :unrepeatable(_)
 }
 
 test "a test that lacks its result or some outputs is unfinished" {

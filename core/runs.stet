@@ -1,0 +1,30 @@
+// What an implementation was seen to do in each test.
+
+import ./machine { Word }
+import ./word_tree { WordTree, root }
+
+// A test's inputs, as far as it has outputs, and those outputs.
+pub data Run { inputs: Word, outputs: List<Size> } where inputs.size == outputs.size
+
+// Two runs that have the same inputs through this step, and different outputs at it.
+pub data Conflict { earlier: Size, later: Size, step: Size }
+
+// Finds the first run that disagrees with an earlier one, the first step where it does, and the
+// earliest run that it disagrees with there.
+pub fn first_conflict(runs: [Run]) -> Conflict? {
+  // The runs so far all agree, so it's enough to know the first to reach each node of their tree.
+  var tree = WordTree.new(Size.largest()), first_runs: List<Size> = [0]
+  for later, run in runs {
+    var node: Size = root
+    for step, input in run.inputs {
+      node = tree.add_input(node, input) catch _ { panic("runs that fit in memory fit the tree") }
+      if node == first_runs.size { first_runs.push(later) }
+      earlier = first_runs[node]
+      if runs[earlier].outputs[step] != run.outputs[step] {
+        return Conflict { earlier, later, step }
+      }
+    }
+  }
+
+  none
+}

@@ -1,0 +1,78 @@
+// Compares explanations with slow, plain readings of the rules for them.
+
+import conformance { Disagreement }
+import ./trials { Plan, Trial }
+
+fn first_surplus(trial: Trial) -> Int? {
+  for at, outputs in trial.results {
+    case = trial.suite.tests.get(at) else return at
+    if outputs.size > case.inputs.size { return at }
+  }
+
+  none
+}
+
+fn first_disagreement(trial: Trial) -> Disagreement<Int, Int>? {
+  for later, outputs in trial.results {
+    for step, later_output in outputs {
+      inputs = trial.suite.tests[later].inputs[..step + 1]
+      for earlier in 0..later {
+        earlier_output = trial.results[earlier].get(step) else continue
+        if trial.suite.tests[earlier].inputs[..step + 1] == inputs
+            and earlier_output != later_output {
+          return Disagreement {
+            earlier_test_index: earlier,
+            later_test_index: later,
+            inputs: copy inputs,
+            earlier_output,
+            later_output,
+          }
+        }
+      }
+    }
+  }
+
+  none
+}
+
+fn first_wrong_step(trial: Trial, test_index: Int) -> Int? {
+  for step, output in try trial.results.get(test_index) {
+    if output != trial.suite.tests[test_index].expected[step] { return step }
+  }
+
+  none
+}
+
+fn test_indexes(trial: Trial) -> List<Int> { List.filled_by(trial.suite.tests.size, at => at) }
+
+fn unfinished_tests(trial: Trial) -> List<Int> {
+  test_indexes(trial).filter(at => {
+    first_wrong_step(trial, at) is none
+      and trial.results.get(at)?.size != trial.suite.tests[at].inputs.size
+  })
+}
+
+test "the verdict is the first that applies" (plan: Plan) {
+  trial = plan.trial()
+  explanation = trial.explain()
+  if first_surplus(trial) is some(first) {
+    expect explanation is :surplus(at) and at == first
+  } else if first_disagreement(trial) is some(first) {
+    expect explanation is :unrepeatable(found) and found == first
+  } else if test_indexes(trial).any(at => first_wrong_step(trial, at) is not none) {
+    expect explanation is :faulty(found) and found.unfinished_count == unfinished_tests(trial).size
+  } else if unfinished_tests(trial).first() is some(first) {
+    expect explanation is :unfinished(count, at)
+      and (count, at) == (unfinished_tests(trial).size, first)
+  } else {
+    expect explanation is :passed
+  }
+}
+
+test "a run has passed just when it has no mismatch, and only a flaky rig is unrepeatable" (
+  plan: Plan,
+) {
+  trial = plan.trial()
+  expect (trial.explain() is :passed) == (trial.suite.first_mismatch(trial.results) is none)
+  expect plan.rig is :flaky or trial.explain() is not :unrepeatable(_)
+}
