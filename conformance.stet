@@ -8,6 +8,7 @@ import ./core/fewest { earlier_sources_lead_to, has_earlier_source }
 import ./core/machine { Machine, Transition, start_state }
 import ./core/minimise { minimise }
 import ./core/numbering { Numbering }
+import ./core/state_names
 import ./core/stepping { are_below, are_rows_of, has_no_repeats, is_row_of, is_table_of, picked }
 import ./core/suite
 import ./core/wp
@@ -19,6 +20,8 @@ pub type Difference<Output: Owned> = suite.Difference<Output>
 pub type Explanation<Input: Owned, Output: Owned> = explanation.Explanation<Input, Output>
 pub type Disagreement<Input: Owned, Output: Owned> = explanation.Disagreement<Input, Output>
 pub type Diagnosis<Input: Owned, Output: Owned> = explanation.Diagnosis<Input, Output>
+pub type Symptom<Input: Owned, Output: Owned> = explanation.Symptom<Input, Output>
+pub type Route<Input: Owned> = state_names.Route<Input>
 pub type InvalidTest = explanation.InvalidTest
 
 // A state machine that has been explored and minimised.

@@ -1,11 +1,13 @@
 // Reaches the verdict on a run of a suite.
 
 import ./codebook { Codebook }
-import ./explanation { Diagnosis, Disagreement, Explanation, InvalidTest }
+import ./explanation { Diagnosis, Disagreement, Explanation, InvalidTest, Symptom }
 import ./machine { Machine, Word, start_state }
 import ./numbering { Numbering }
 import ./runs { Run, first_conflict }
+import ./state_names { Route, StateNames }
 import ./suite { Test }
+import ./symptoms { group_by_slip }
 import ../conformance { Model }
 
 // The two numberings are empty, and only decide how values are looked up.
@@ -39,7 +41,18 @@ pub fn explain_run<Input: Equal + Copy + Owned, Output: Equal + Copy + Owned, In
     })
   }
 
-  :faulty(Diagnosis { unfinished_count: unfinished.size })
+  names = StateNames.of(model.machine, model.inputs)
+  symptoms = group_by_slip(model.machine, runs).map(group => Symptom {
+    state: Route.to(group.slip.state, names),
+    input: model.inputs[group.slip.input],
+    expected: tests[group.run].expected[group.step],
+    actual: results[group.run][group.step],
+    test_count: group.count,
+    example_test_index: group.run,
+    example_inputs: copy tests[group.run].inputs[..group.step + 1],
+  })
+
+  :faulty(Diagnosis { symptoms, unfinished_count: unfinished.size })
 }
 
 // Returns each test's inputs as numbers, if the model would pass them all.

@@ -1,5 +1,7 @@
 // What a user is told about a run of a suite. Tests count from 0.
 
+import ./state_names { Route }
+
 // The verdict is the first of these that applies.
 pub type Explanation<Input: Owned, Output: Owned> =
   // This is the first result that has no test, or more outputs than its test has inputs.
@@ -21,7 +23,23 @@ pub data Disagreement<Input: Owned, Output: Owned> {
   later_output: Output,
 }
 
-pub type Diagnosis<Input: Owned, Output: Owned> { pub unfinished_count: Size }
+pub type Diagnosis<Input: Owned, Output: Owned> {
+  // In the order of their examples, shortest and then earliest first.
+  pub symptoms: List<Symptom<Input, Output>>,
+  pub unfinished_count: Size,
+}
+
+// The tests whose first wrong output came in the same state, for the same input, and was the same.
+pub data Symptom<Input: Owned, Output: Owned> {
+  state: Route<Input>,
+  input: Input,
+  expected: Output,
+  actual: Output,
+  test_count: Size,
+  // The test that shows it in the fewest steps, or the earliest of those, and its inputs that far.
+  example_test_index: Size,
+  example_inputs: List<Input>,
+}
 
 // The first of a suite's tests that the model itself wouldn't pass.
 pub data InvalidTest { test_index: Size }

@@ -55,3 +55,14 @@ pub fn Routes.of(machine: Machine) -> Routes {
   if routes.size != machine.size() { panic("every state of an explored machine can be reached") }
   Routes { list: routes, words: proof_only(words) }
 }
+
+// Spells out the route at this position.
+pub fn Routes.word(self, position: Size) -> Word {
+  var word = Word(), at = position
+  while at > 0 {
+    word.push(@list[at].input)
+    at = @list[at].parent
+  }
+
+  word.reversed()
+}

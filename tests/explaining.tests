@@ -76,3 +76,35 @@ test "a run has passed just when it has no mismatch, and only a flaky rig is unr
   expect (trial.explain() is :passed) == (trial.suite.first_mismatch(trial.results) is none)
   expect plan.rig is :flaky or trial.explain() is not :unrepeatable(_)
 }
+
+// A test's first wrong output, and what its symptom is known by.
+data Sighting { test_index: Int, inputs: List<Int>, key: (Int, Int, Int) }
+
+test "the symptoms group each test's first wrong output" (plan: Plan) {
+  trial = plan.trial()
+  :faulty(diagnosis) = trial.explain() else return
+
+  sightings = test_indexes(trial)
+    .filter_map(test_index => {
+      step = try first_wrong_step(trial, test_index)
+      inputs = copy trial.suite.tests[test_index].inputs[..step + 1]
+      state = trial.written.state_after(inputs[..step])
+      Sighting { test_index, inputs, key: (state, inputs[step], trial.results[test_index][step]) }
+    })
+    .sorted_by(sighting => sighting.inputs.size)
+  examples = sightings.filter(one => sightings.first_where(other => other.key == one.key) == one)
+
+  expect diagnosis.symptoms.size == examples.size
+  routes = trial.written.routes()
+  for at, symptom in diagnosis.symptoms {
+    example = examples[at]
+    (state, input, actual) = example.key
+    expect routes.first_where(route => trial.written.state_after(route) == state)
+      == symptom.state.inputs()
+    expect (symptom.input, symptom.actual) == (input, actual)
+    expect symptom.expected == trial.written.step(state, input).1
+    expect symptom.test_count == sightings.count(sighting => sighting.key == example.key)
+    expect symptom.example_test_index == example.test_index
+    expect symptom.example_inputs == example.inputs
+  }
+}

@@ -21,6 +21,28 @@ pub fn Table.run(self, inputs: [Int]) -> List<Int> {
   outputs
 }
 
+pub fn Table.state_after(self, inputs: [Int]) -> Int {
+  var state = 0
+  for input in inputs { state = @step(state, input).0 }
+  state
+}
+
+// Each state's route, in order. It improves on the best way to each state until that can't be done.
+pub fn Table.routes(self) -> List<List<Int>> {
+  var best = Map.of_pairs([(0, List<Int>())])
+  for _ in @rows {
+    for route in best.values() {
+      for input in @inputs() {
+        longer = route + [input]
+        edit known = best.get_or_insert(@state_after(longer), longer)
+        if (longer.size, longer) < (known.size, known) { known = longer }
+      }
+    }
+  }
+
+  best.values().sorted_by(route => (route.size, route[..]))
+}
+
 pub fn Table.reachable_states(self) -> Set<Int> {
   var reached = Set.of([0])
   for _ in @rows {

@@ -1,0 +1,100 @@
+// Examples of faulty runs.
+
+import conformance { Diagnosis, Explanation, Suite, Test, explore }
+import ./turnstile { Action, explained, turnstile }
+
+fn diagnosis_of<Input: Owned, Output: Owned>(
+  take explanation: Explanation<Input, Output>,
+) -> Diagnosis<Input, Output> {
+  :faulty(diagnosis) = take explanation else panic("the run should be faulty")
+  diagnosis
+}
+
+fn symptoms_of<Input: Owned + Copy + Shown, Output: Owned + Shown>(
+  diagnosis: Diagnosis<Input, Output>,
+) -> List<Text> {
+  diagnosis.symptoms.map(symptom => {
+    "{symptom.input} in {symptom.state}: {symptom.actual} for {symptom.expected}, "
+      + "{symptom.test_count} like {symptom.example_test_index} {symptom.example_inputs}"
+  })
+}
+
+fn run_all<Input: Owned, Output: Owned, State: Owned + Copy>(
+  suite: Suite<Input, Output>,
+  start: State,
+  step: fn(State, Input) -> (State, Output),
+) -> List<List<Output>> {
+  suite.tests.map(case => {
+    var state = start
+    case.inputs.map(input => {
+      (next, output) = step(state, input)
+      state = next
+      output
+    })
+  })
+}
+
+test "a turnstile that stays open" {
+  diagnosis = diagnosis_of(explained(["FF", "FFT", "FTT"]))
+  expect symptoms_of(diagnosis) == ["push in []: true for false, 1 like 2 [coin, push, push]"]
+}
+
+test "a turnstile that never opens" {
+  diagnosis = diagnosis_of(explained(["FF", "FFF", "FFF"]))
+  expect symptoms_of(diagnosis) == ["push in [coin]: false for true, 2 like 2 [coin, push]"]
+}
+
+test "a run that stopped at its first output" {
+  diagnosis = diagnosis_of(explained(["T"]))
+  expect symptoms_of(diagnosis) == ["push in []: true for false, 1 like 0 [push]"]
+}
+
+test "a turnstile with two faults" {
+  diagnosis = diagnosis_of(explained(["TT", "FTT", "FTT"]))
+  expect symptoms_of(diagnosis) == [
+    "push in []: true for false, 2 like 0 [push]",
+    "coin in [coin]: true for false, 1 like 1 [coin, coin]",
+  ]
+}
+
+test "a turnstile that counts coins" {
+  suite = turnstile().suite(extra_states: 1, max_steps: 10_000)
+  results = run_all(suite, 0, (coins, action) => match action {
+    :coin => (min(coins + 1, 2), false)
+    :push => (max(coins - 1, 0), coins > 0)
+  })
+
+  diagnosis = diagnosis_of(turnstile().explain(suite, results))
+  expect symptoms_of(diagnosis) == ["push in []: true for false, 1 like 3 [coin, coin, push, push]"]
+}
+
+type Packet = syn | ack | fin
+type Reply = synack | bye | quiet
+type Phase = closed | half | open
+
+table handshake(phase: Phase, packet: Packet) -> (Phase, Reply) {
+  :closed | :syn => (:half, :synack)
+  :half   | :ack => (:open, :quiet)
+  :half   | :fin => (:closed, :quiet)
+  :open   | :fin => (:closed, :bye)
+  _       | _    => (phase, :quiet)
+}
+
+fn closes_at_syn(phase: Phase, packet: Packet) -> (Phase, Reply) {
+  if phase is :open and packet is :syn { (:closed, :quiet) } else { handshake(phase, packet) }
+}
+
+test "a handshake that closes at a second syn" {
+  model = explore(Phase.closed, Packet.all, handshake)
+  suite = model.suite(extra_states: 0, max_steps: 1000)
+  diagnosis = diagnosis_of(model.explain(suite, run_all(suite, Phase.closed, closes_at_syn)))
+  expect symptoms_of(diagnosis)
+    == ["fin in [syn, ack]: quiet for bye, 1 like 8 [syn, ack, syn, fin]"]
+}
+
+test "a route prefers the input that was listed first, and is of the minimised model" {
+  // Only whether the total is odd can be seen.
+  model = explore(0, [2, 3, 1], (total, amount) => ((total + amount) % 10, total % 2))
+  suite = Suite<Int, Int> { tests: [Test { inputs: [2, 1, 2], expected: [0, 0, 1] }] }
+  expect diagnosis_of(model.explain(suite, [[0, 0, 7]])).symptoms[0].state.inputs() == [3]
+}
