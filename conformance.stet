@@ -21,6 +21,7 @@ pub type Explanation<Input: Owned, Output: Owned> = explanation.Explanation<Inpu
 pub type Disagreement<Input: Owned, Output: Owned> = explanation.Disagreement<Input, Output>
 pub type Diagnosis<Input: Owned, Output: Owned> = explanation.Diagnosis<Input, Output>
 pub type Symptom<Input: Owned, Output: Owned> = explanation.Symptom<Input, Output>
+pub type Suspect<Input: Owned, Output: Owned> = explanation.Suspect<Input, Output>
 pub type Route<Input: Owned> = state_names.Route<Input>
 pub type InvalidTest = explanation.InvalidTest
 

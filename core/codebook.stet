@@ -27,3 +27,5 @@ pub fn Codebook.number_of(edit self, value: T) -> Size {
   @nan_number = number
   number
 }
+
+pub fn Codebook.numbered(self, number: Size) -> T { @numbering.numbered(number) }

@@ -1,12 +1,13 @@
 // Reaches the verdict on a run of a suite.
 
 import ./codebook { Codebook }
-import ./explanation { Diagnosis, Disagreement, Explanation, InvalidTest, Symptom }
+import ./explanation { Diagnosis, Disagreement, Explanation, InvalidTest, Suspect, Symptom }
 import ./machine { Machine, Word, start_state }
 import ./numbering { Numbering }
 import ./runs { Run, first_conflict }
 import ./state_names { Route, StateNames }
 import ./suite { Test }
+import ./suspects { find_suspects }
 import ./symptoms { group_by_slip }
 import ../conformance { Model }
 
@@ -52,7 +53,14 @@ pub fn explain_run<Input: Equal + Copy + Owned, Output: Equal + Copy + Owned, In
     example_inputs: copy tests[group.run].inputs[..group.step + 1],
   })
 
-  :faulty(Diagnosis { symptoms, unfinished_count: unfinished.size })
+  suspects = find_suspects(model.machine, runs).map(change => Suspect {
+    state: Route.to(change.state, names),
+    input: model.inputs[change.input],
+    next_state: Route.to(change.transition.target, names),
+    output: outputs.numbered(change.transition.output),
+  })
+
+  :faulty(Diagnosis { symptoms, suspects, unfinished_count: unfinished.size })
 }
 
 // Returns each test's inputs as numbers, if the model would pass them all.

@@ -26,6 +26,9 @@ pub data Disagreement<Input: Owned, Output: Owned> {
 pub type Diagnosis<Input: Owned, Output: Owned> {
   // In the order of their examples, shortest and then earliest first.
   pub symptoms: List<Symptom<Input, Output>>,
+  // All of them, by state, input and then next state. There are none if no single wrong transition
+  // explains the results.
+  pub suspects: List<Suspect<Input, Output>>,
   pub unfinished_count: Size,
 }
 
@@ -39,6 +42,15 @@ pub data Symptom<Input: Owned, Output: Owned> {
   // The test that shows it in the fewest steps, or the earliest of those, and its inputs that far.
   example_test_index: Size,
   example_inputs: List<Input>,
+}
+
+// A change to one transition of the minimised model, with which it gives every output that was
+// brought back.
+pub data Suspect<Input: Owned, Output: Owned> {
+  state: Route<Input>,
+  input: Input,
+  next_state: Route<Input>,
+  output: Output,
 }
 
 // The first of a suite's tests that the model itself wouldn't pass.

@@ -1,6 +1,6 @@
 // Examples of faulty runs.
 
-import conformance { Diagnosis, Explanation, Suite, Test, explore }
+import conformance { Diagnosis, Explanation, Suite, Test, explore, explore_by_equality }
 import ./turnstile { Action, explained, turnstile }
 
 fn diagnosis_of<Input: Owned, Output: Owned>(
@@ -16,6 +16,14 @@ fn symptoms_of<Input: Owned + Copy + Shown, Output: Owned + Shown>(
   diagnosis.symptoms.map(symptom => {
     "{symptom.input} in {symptom.state}: {symptom.actual} for {symptom.expected}, "
       + "{symptom.test_count} like {symptom.example_test_index} {symptom.example_inputs}"
+  })
+}
+
+fn suspects_of<Input: Owned + Copy + Shown, Output: Owned + Shown>(
+  diagnosis: Diagnosis<Input, Output>,
+) -> List<Text> {
+  diagnosis.suspects.map(suspect => {
+    "{suspect.input} in {suspect.state}: {suspect.next_state} {suspect.output}"
   })
 }
 
@@ -37,16 +45,20 @@ fn run_all<Input: Owned, Output: Owned, State: Owned + Copy>(
 test "a turnstile that stays open" {
   diagnosis = diagnosis_of(explained(["FF", "FFT", "FTT"]))
   expect symptoms_of(diagnosis) == ["push in []: true for false, 1 like 2 [coin, push, push]"]
+  expect suspects_of(diagnosis) == ["push in [coin]: [coin] true"]
 }
 
 test "a turnstile that never opens" {
   diagnosis = diagnosis_of(explained(["FF", "FFF", "FFF"]))
   expect symptoms_of(diagnosis) == ["push in [coin]: false for true, 2 like 2 [coin, push]"]
+  expect suspects_of(diagnosis)
+    == ["coin in []: [] false", "push in [coin]: [] false", "push in [coin]: [coin] false"]
 }
 
 test "a run that stopped at its first output" {
   diagnosis = diagnosis_of(explained(["T"]))
   expect symptoms_of(diagnosis) == ["push in []: true for false, 1 like 0 [push]"]
+  expect suspects_of(diagnosis) == ["push in []: [] true", "push in []: [coin] true"]
 }
 
 test "a turnstile with two faults" {
@@ -55,6 +67,7 @@ test "a turnstile with two faults" {
     "push in []: true for false, 2 like 0 [push]",
     "coin in [coin]: true for false, 1 like 1 [coin, coin]",
   ]
+  expect diagnosis.suspects.is_empty()
 }
 
 test "a turnstile that counts coins" {
@@ -66,6 +79,7 @@ test "a turnstile that counts coins" {
 
   diagnosis = diagnosis_of(turnstile().explain(suite, results))
   expect symptoms_of(diagnosis) == ["push in []: true for false, 1 like 3 [coin, coin, push, push]"]
+  expect diagnosis.suspects.is_empty()
 }
 
 type Packet = syn | ack | fin
@@ -90,6 +104,7 @@ test "a handshake that closes at a second syn" {
   diagnosis = diagnosis_of(model.explain(suite, run_all(suite, Phase.closed, closes_at_syn)))
   expect symptoms_of(diagnosis)
     == ["fin in [syn, ack]: quiet for bye, 1 like 8 [syn, ack, syn, fin]"]
+  expect suspects_of(diagnosis) == ["syn in [syn, ack]: [] quiet", "syn in [syn, ack]: [syn] quiet"]
 }
 
 test "a route prefers the input that was listed first, and is of the minimised model" {
@@ -97,4 +112,13 @@ test "a route prefers the input that was listed first, and is of the minimised m
   model = explore(0, [2, 3, 1], (total, amount) => ((total + amount) % 10, total % 2))
   suite = Suite<Int, Int> { tests: [Test { inputs: [2, 1, 2], expected: [0, 0, 1] }] }
   expect diagnosis_of(model.explain(suite, [[0, 0, 7]])).symptoms[0].state.inputs() == [3]
+}
+
+test "an output that the model never gives can be a suspect's, even a NaN" {
+  odd = each(2.0, F64.infinity() - F64.infinity())
+  model = explore_by_equality(0, [1.0], (state, input) => (state, input))
+  twice = Suite { tests: model.suite(1, 100).tests + model.suite(1, 100).tests }
+  diagnosis = diagnosis_of(model.explain_by_equality(twice, [[odd, odd], [odd]]))
+  expect symptoms_of(diagnosis) == ["1 in []: {odd} for 1, 2 like 0 [1]"]
+  expect suspects_of(diagnosis) == ["1 in []: [] {odd}"]
 }

@@ -1,6 +1,7 @@
 // Compares explanations with slow, plain readings of the rules for them.
 
 import conformance { Disagreement }
+import ./machines { Table }
 import ./trials { Plan, Trial }
 
 fn first_surplus(trial: Trial) -> Int? {
@@ -107,4 +108,44 @@ test "the symptoms group each test's first wrong output" (plan: Plan) {
     expect symptom.example_test_index == example.test_index
     expect symptom.example_inputs == example.inputs
   }
+}
+
+fn gives_all_results(machine: Table, trial: Trial) -> Bool {
+  every at, outputs in trial.results {
+    machine.run(trial.suite.tests[at].inputs[..outputs.size]) == outputs
+  }
+}
+
+test "the suspects are every one-transition change that gives all the outputs" (plan: Plan) {
+  trial = plan.trial()
+  :faulty(diagnosis) = trial.explain() else return
+
+  routes = trial.written.routes()
+  var expected = List<(List<Int>, Int, List<Int>, Int)>()
+  for state in routes {
+    for input in trial.written.inputs() {
+      for next_state in routes {
+        for output in 0..=3 {
+          if gives_all_results(trial.written.changed(state, input, next_state, output), trial) {
+            expected.push((state, input, next_state, output))
+          }
+        }
+      }
+    }
+  }
+
+  expect expected == diagnosis.suspects.map(suspect => {
+    (suspect.state.inputs(), suspect.input, suspect.next_state.inputs(), suspect.output)
+  })
+}
+
+test "a single fault that shows is always among the suspects" (plan: Plan) {
+  trial = Plan { ..plan, implementation: :one_fault, rig: each(:reliable, :stops_early) }.trial()
+  :faulty(diagnosis) = trial.explain() else return
+  expect diagnosis.suspects.any(suspect => trial.machine_of(suspect) == trial.implementation)
+}
+
+test "both ways of explaining give the same" (plan: Plan) {
+  trial = plan.trial()
+  expect trial.model().explain_by_equality(trial.suite, trial.results) == trial.explain()
 }

@@ -43,6 +43,13 @@ pub fn Table.routes(self) -> List<List<Int>> {
   best.values().sorted_by(route => (route.size, route[..]))
 }
 
+// The same machine but for one transition, whose states are given by their routes.
+pub fn Table.changed(self, state: [Int], input: Int, next_state: [Int], output: Int) -> Table {
+  var changed = copy self
+  changed.rows[@state_after(state)][input] = (@state_after(next_state), output)
+  changed
+}
+
 pub fn Table.reachable_states(self) -> Set<Int> {
   var reached = Set.of([0])
   for _ in @rows {

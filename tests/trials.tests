@@ -1,6 +1,6 @@
 // Draws a model, a suite, and the results of some implementation on a rig that may be unreliable.
 
-import conformance { Explanation, Model, Suite, Test, explore }
+import conformance { Explanation, Model, Suite, Suspect, Test, explore }
 import random
 import ./machines { Recipe, Table }
 
@@ -20,6 +20,15 @@ pub data Trial {
 
 pub fn Trial.model(self) -> Model<Int, Int> { model_of(@written) }
 pub fn Trial.explain(self) -> Explanation<Int, Int> { @model().explain(@suite, @results) }
+
+pub fn Trial.machine_of(self, suspect: Suspect<Int, Int>) -> Table {
+  @written.changed(
+    suspect.state.inputs(),
+    suspect.input,
+    suspect.next_state.inputs(),
+    suspect.output,
+  )
+}
 
 fn model_of(written: Table) -> Model<Int, Int> {
   explore(0, written.inputs(), (state, input) => written.step(state, input))
