@@ -1,5 +1,7 @@
 // What a user is told about a run of a suite. Tests count from 0.
 
+part report
+
 import ./state_names { Route }
 
 // The verdict is the first of these that applies.

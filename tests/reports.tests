@@ -1,0 +1,42 @@
+import conformance { Suite, Test, explore }
+import ./turnstile { explained }
+
+fn report(results: [Str]) -> List<Text> { "{explained(results)}".lines().map(line => "{line}") }
+
+expect report(["FF", "FFT", "FTF"]) == ["passed"]
+expect report(["FF", "FF"]) == ["unfinished: 2 tests lack outputs, starting with test 1"]
+
+expect report(["FF", "FFT", "TTF"])
+  == ["unrepeatable: after [coin], test 1 gave false and test 2 gave true"]
+
+expect report(["TF", "FFTF"])
+  == ["surplus: result 1 has no test, or more outputs than its test has inputs"]
+
+expect report(["T"]) == [
+  "faulty: 1 test with a wrong output, and 2 unfinished",
+  "1 symptom:",
+  "  push in state []: expected false, but got true, in 1 test (test 0, after [push])",
+  "2 suspects, if a single transition is wrong:",
+  "  push in state [] goes to [] and gives true",
+  "  push in state [] goes to [coin] and gives true",
+]
+
+expect report(["TT", "FTT", "FTT"]) == [
+  "faulty: 3 tests with a wrong output, and 0 unfinished",
+  "2 symptoms:",
+  "  push in state []: expected false, but got true, in 2 tests (test 0, after [push])",
+  "  coin in state [coin]: expected false, but got true, in 1 test (test 1, after [coin, coin])",
+  "no single wrong transition explains the results",
+]
+
+test "a long list is shortened, and says by how much" {
+  (size, last_line) =
+    each((20, "  1 in state [] goes to [1, 1"), (21, "  and 1 more"), (1500, "  and 1,480 more"))
+  model = explore(0, [1], (count, amount) => ((count + amount) % size, count))
+  suite = Suite<Int, Int> { tests: [Test { inputs: [1], expected: [0] }] }
+  text = "{model.explain(suite, [[7]])}"
+  lines = text.lines()
+  expect lines[3] == "{size.with_commas()} suspects, if a single transition is wrong:"
+  expect lines.count(line => line.contains(" goes to ")) == 20
+  expect lines[lines.size - 1].starts_with(last_line)
+}
