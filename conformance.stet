@@ -5,7 +5,7 @@ pub module
 import ./core/explaining { explain_run }
 import ./core/explanation
 import ./core/fewest { earlier_sources_lead_to, has_earlier_source }
-import ./core/machine { Machine, Transition, start_state }
+import ./core/machine { Machine, Transition, Word, start_state }
 import ./core/minimise { minimise }
 import ./core/numbering { Numbering }
 import ./core/state_names
@@ -24,6 +24,7 @@ pub type Symptom<Input: Owned, Output: Owned> = explanation.Symptom<Input, Outpu
 pub type Suspect<Input: Owned, Output: Owned> = explanation.Suspect<Input, Output>
 pub type Route<Input: Owned> = state_names.Route<Input>
 pub type InvalidTest = explanation.InvalidTest
+pub type FollowUpTooLarge = explanation.FollowUpTooLarge
 
 // A state machine that has been explored and minimised.
 pub type Model<Input: Owned, Output: Owned> {
@@ -275,12 +276,7 @@ pub fn Model.suite<Input: Owned + Copy, Output: Owned + Copy>(
     fail SuiteTooLarge { extra_states, max_steps }
   }
 
-  tests = words.map(word => Test {
-    inputs: word.map(input => @inputs[input]),
-    expected: @outputs_for(word),
-  })
-
-  Suite { tests }
+  @suite_of(words)
 }
 
 // Takes the outputs that an implementation gave for each test, in the suite's order, and says what
@@ -302,6 +298,22 @@ pub fn Model.explain_by_equality<Input: Equal + Copy + Owned, Output: Equal + Co
   results: [List<Output>],
 ) -> Explanation<Input, Output> fails InvalidTest {
   explain_run(self, suite.tests, results, List<Input>(), List<Output>())
+}
+
+internal fn Model.suite_of<Input: Owned + Copy, Output: Owned + Copy>(
+  self,
+  words: [Word],
+) -> Suite<Input, Output> {
+  claim result.tests.size == words.size and every at, case in result.tests {
+    @spells(words[at], case.inputs) and @answers(words[at], case.expected)
+  }
+
+  tests = words.map(word => Test {
+    inputs: word.map(input => @inputs[input]),
+    expected: @outputs_for(word),
+  })
+
+  Suite { tests }
 }
 
 internal fn Model.outputs_for<Input: Owned, Output: Owned + Copy>(

@@ -53,14 +53,15 @@ pub fn explain_run<Input: Equal + Copy + Owned, Output: Equal + Copy + Owned, In
     example_inputs: copy tests[group.run].inputs[..group.step + 1],
   })
 
-  suspects = find_suspects(model.machine, runs).map(change => Suspect {
+  changes = find_suspects(model.machine, runs)
+  suspects = changes.map(change => Suspect {
     state: Route.to(change.state, names),
     input: model.inputs[change.input],
     next_state: Route.to(change.transition.target, names),
     output: outputs.numbered(change.transition.output),
   })
 
-  :faulty(Diagnosis { symptoms, suspects, unfinished_count: unfinished.size })
+  :faulty(Diagnosis { symptoms, suspects, unfinished_count: unfinished.size, model, changes })
 }
 
 // Returns each test's inputs as numbers, if the model would pass them all.

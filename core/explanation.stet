@@ -2,7 +2,11 @@
 
 part report
 
+import ./changes { Change }
+import ./follow_up { telling_words }
 import ./state_names { Route }
+import ./suite { Suite }
+import ../conformance { Model }
 
 // The verdict is the first of these that applies.
 pub type Explanation<Input: Owned, Output: Owned> =
@@ -32,6 +36,17 @@ pub type Diagnosis<Input: Owned, Output: Owned> {
   // explains the results.
   pub suspects: List<Suspect<Input, Output>>,
   pub unfinished_count: Size,
+  // For the follow-up: the model, and the suspects as changes to its machine.
+  internal model: Model<Input, Output>,
+  internal changes: List<Change>,
+}
+
+pub Diagnosis<Input: Owned + Equal, Output: Owned + Equal> is Equal {
+  fn equals(self, other: Diagnosis<Input, Output>) -> Bool {
+    @symptoms == other.symptoms
+      and @suspects == other.suspects
+      and @unfinished_count == other.unfinished_count
+  }
 }
 
 // The tests whose first wrong output came in the same state, for the same input, and was the same.
@@ -60,4 +75,28 @@ pub data InvalidTest { test_index: Size }
 
 InvalidTest is Shown {
   fn text(self) -> Text { "the model wouldn't pass test {@test_index}" }
+}
+
+pub data FollowUpTooLarge { max_steps: Size }
+
+FollowUpTooLarge is Shown {
+  fn text(self) -> Text {
+    "the follow-up tests need more than {@max_steps.with_noun("step", "steps")} (max_steps)"
+  }
+}
+
+// Writes tests that tell the suspects apart, to run and join to the suite and its results. They
+// expect the model's outputs. There are none unless two suspects behave differently.
+//
+// If they'd have more than `max_steps` inputs between them, this fails.
+pub fn Explanation.follow_up<Input: Owned + Copy, Output: Owned + Copy>(
+  self,
+  max_steps: Size,
+) -> Suite<Input, Output> fails FollowUpTooLarge {
+  :faulty(diagnosis) = self else return Suite { tests: [] }
+  words = telling_words(diagnosis.model.machine, diagnosis.changes, max_steps) catch _ {
+    fail FollowUpTooLarge { max_steps }
+  }
+
+  diagnosis.model.suite_of(words)
 }

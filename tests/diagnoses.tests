@@ -107,6 +107,30 @@ test "a handshake that closes at a second syn" {
   expect suspects_of(diagnosis) == ["syn in [syn, ack]: [] quiet", "syn in [syn, ack]: [syn] quiet"]
 }
 
+test "one follow-up test settles where the second syn goes" {
+  model = explore(Phase.closed, Packet.all, handshake)
+  suite = model.suite(extra_states: 0, max_steps: 1000)
+  results = run_all(suite, Phase.closed, closes_at_syn)
+  explanation = model.explain(suite, results)
+
+  more = explanation.follow_up(max_steps: 1000)
+  steps = more.step_count()
+  expect more.tests.size == 1 and explanation.follow_up(steps) == more
+  expect explanation.follow_up(steps - 1) fails refusal
+    and "{refusal}" == "the follow-up tests need more than {steps - 1} steps (max_steps)"
+
+  joined = Suite { tests: suite.tests + more.tests }
+  diagnosis =
+    diagnosis_of(model.explain(joined, results + run_all(more, Phase.closed, closes_at_syn)))
+  expect suspects_of(diagnosis) == ["syn in [syn, ack]: [] quiet"]
+}
+
+test "there's no follow-up for one suspect, for none, or for those that behave alike" {
+  results: List<Str> =
+    each(["FF", "FFT", "FTT"], ["FF", "FFF", "FFF"], ["TT", "FTT", "FTT"], ["FF", "FFT", "FTF"])
+  expect explained(results).follow_up(max_steps: 0).tests.is_empty()
+}
+
 test "a route prefers the input that was listed first, and is of the minimised model" {
   // Only whether the total is odd can be seen.
   model = explore(0, [2, 3, 1], (total, amount) => ((total + amount) % 10, total % 2))
