@@ -2,17 +2,23 @@
 
 import ./machine { Machine, Transition, start_state }
 
-// In this state, this input takes this transition instead.
-pub data Change { state: Size, input: Size, transition: Transition }
+// In this state, this input gives this output.
+pub data Site { state: Size, input: Size, output: Size }
+
+pub data Change { site: Site, target: Size }
 
 // The transition that the changed machine takes.
 pub fn Change.step(self, machine: Machine, state: Size, input: Size) -> Transition {
-  if state == @state and input == @input { @transition } else { machine.rows[state][input] }
+  if state == @site.state and input == @site.input {
+    Transition { target: @target, output: @site.output }
+  } else {
+    machine.rows[state][input]
+  }
 }
 
 pub fn Change.applied_to(self, machine: Machine) -> Machine {
   var rows = copy machine.rows
-  rows[@state][@input] = @transition
+  rows[@site.state][@site.input] = Transition { target: @target, output: @site.output }
   Machine { input_count: machine.input_count, rows }
 }
 

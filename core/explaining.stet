@@ -55,10 +55,10 @@ pub fn explain_run<Input: Equal + Copy + Owned, Output: Equal + Copy + Owned, In
 
   changes = find_suspects(model.machine, runs)
   suspects = changes.map(change => Suspect {
-    state: Route.to(change.state, names),
-    input: model.inputs[change.input],
-    next_state: Route.to(change.transition.target, names),
-    output: outputs.numbered(change.transition.output),
+    state: Route.to(change.site.state, names),
+    input: model.inputs[change.site.input],
+    next_state: Route.to(change.target, names),
+    output: outputs.numbered(change.site.output),
   })
 
   :faulty(Diagnosis { symptoms, suspects, unfinished_count: unfinished.size, model, changes })

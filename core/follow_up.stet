@@ -1,7 +1,7 @@
 // Chooses tests that tell suspects apart.
 
 import ./changes { Change }
-import ./likeness { telling_word }
+import ./likeness { like_targets, telling_word }
 import ./machine { Machine, Word }
 import ./word_tree { Full, WordTree, root }
 
@@ -14,12 +14,15 @@ pub fn telling_words(machine: Machine, suspects: [Change], max_steps: Size) -> L
   var tree = WordTree.new(max_steps), rivals = suspects.map(change => Rival { change, group: 0 })
   while first_tie(rivals) is some((kept, tied)) {
     (one, other) = (rivals[kept].change, rivals[tied].change)
-    if telling_word(one.applied_to(machine), other.applied_to(machine)) is some(word) {
+    if telling_word(machine, one, other) is some(word) {
       tree.add_suffix(root, word)
       rivals = split_by(machine, word, rivals)
     } else {
-      // They behave alike, so one can stand for both.
-      _ = rivals.remove(tied)
+      // They behave alike, so one can stand for the other, and for all that are like the other.
+      is_like = like_targets(machine, other)
+      rivals.retain(rival => {
+        rival.change == one or rival.change.site != other.site or not is_like[rival.change.target]
+      })
     }
   }
 

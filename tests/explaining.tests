@@ -1,6 +1,7 @@
 // Compares explanations with slow, plain readings of the rules for them.
 
-import conformance { Disagreement }
+import conformance { Disagreement, Suite }
+import random
 import ./machines { Table }
 import ./trials { Plan, Trial }
 
@@ -116,8 +117,7 @@ fn gives_all_results(machine: Table, trial: Trial) -> Bool {
   }
 }
 
-test "the suspects are every one-transition change that gives all the outputs" (plan: Plan) {
-  trial = plan.trial()
+fn expect_exact_suspects(trial: Trial) {
   :faulty(diagnosis) = trial.explain() else return
 
   routes = trial.written.routes()
@@ -139,6 +139,10 @@ test "the suspects are every one-transition change that gives all the outputs" (
   })
 }
 
+test "the suspects are every one-transition change that gives all the outputs" (plan: Plan) {
+  expect_exact_suspects(plan.trial())
+}
+
 test "a single fault that shows is always among the suspects" (plan: Plan) {
   trial = Plan { ..plan, implementation: :one_fault, rig: each(:reliable, :stops_early) }.trial()
   :faulty(diagnosis) = trial.explain() else return
@@ -148,4 +152,33 @@ test "a single fault that shows is always among the suspects" (plan: Plan) {
 test "both ways of explaining give the same" (plan: Plan) {
   trial = plan.trial()
   expect trial.model().explain_by_equality(trial.suite, trial.results) == trial.explain()
+}
+
+type TickCount = Int where 2 <= it <= 7
+
+// Many of its suspects behave alike, and its tests are repeated until they're found by comparing.
+test "a timer with any one fault has just the suspects that give all the outputs" (
+  size: TickCount,
+  seed: u32,
+) {
+  var rng = random.new(seed)
+  rows = List.filled_by(size, ticks => {
+    tick = ((ticks + 1) % size, Int(ticks == size - 1))
+    wait_or_reset = (if seed % 2 == 0 { ticks } else { 0 }, 0)
+    List.filled_by(2, input => if input == 0 { tick } else { wait_or_reset })
+  })
+
+  var trial = Trial {
+    written: Table { rows },
+    implementation: Table { rows },
+    suite: Suite { tests: [] },
+    results: [],
+  }
+
+  trial.implementation.rows[rng.below(size)][rng.below(2)] = (rng.below(size), 0)
+  tests =
+    trial.model().suite(extra_states: 0, max_steps: 10_000).tests.filter(_ => rng.below(3) > 0)
+  for _ in 0..30 { trial.suite.tests += tests }
+  trial.results = trial.suite.tests.map(case => trial.implementation.run(case.inputs))
+  expect_exact_suspects(trial)
 }

@@ -5,7 +5,7 @@ import random
 import ./machines { Recipe, Table }
 
 pub type Implementation = correct | one_fault | two_faults | unrelated
-pub type Selection = whole | filtered | joined
+pub type Selection = whole | filtered | joined | with_long_walk
 pub type Rig = reliable | stops_early | flaky | repeats_itself
 
 pub data Plan { recipe: Recipe, implementation: Implementation, selection: Selection, rig: Rig }
@@ -53,6 +53,15 @@ pub fn Plan.trial(self) -> Trial {
     }
 
     rng.shuffle(edit tests)
+  }
+
+  if @selection is :with_long_walk and @recipe.input_count > 0 {
+    // It's long enough that suspects are compared with each other, and not just tried on it.
+    inputs = List.filled_by(
+      40 * written.rows.size * @recipe.input_count,
+      _ => rng.below(@recipe.input_count),
+    )
+    tests.push(Test { inputs, expected: written.run(inputs) })
   }
 
   var results = tests.map(case => implementation.run(case.inputs))
