@@ -7,8 +7,38 @@ pub data Site { state: Size, input: Size, output: Size }
 
 pub data Change { site: Site, target: Size }
 
+pub fn Change.is_for(self, machine: Machine) -> Bool {
+  @site.state < machine.size() and @site.input < machine.input_count and @target < machine.size()
+}
+
+// The changed machine.
+pub spec fn Change.on(self, machine: Machine) -> Machine {
+  opaque
+
+  claim result.input_count == machine.input_count and result.size() == machine.size()
+  claim if @is_for(machine) {
+    every state, row in result.rows {
+      every input, transition in row {
+        transition
+          == if state == @site.state and input == @site.input {
+            Transition { target: @target, output: @site.output }
+          } else {
+            machine.rows[state][input]
+          }
+      }
+    }
+  }
+
+  if not @is_for(machine) { return machine }
+  transition = Transition { target: @target, output: @site.output }
+  row = machine.rows[@site.state].with_item_at(@site.input, transition)
+  Machine { input_count: machine.input_count, rows: machine.rows.with_item_at(@site.state, row) }
+}
+
 // The transition that the changed machine takes.
 pub fn Change.step(self, machine: Machine, state: Size, input: Size) -> Transition {
+  claim if @is_for(machine) { result == @on(machine).transition(state, input) }
+
   if state == @site.state and input == @site.input {
     Transition { target: @target, output: @site.output }
   } else {
@@ -17,6 +47,8 @@ pub fn Change.step(self, machine: Machine, state: Size, input: Size) -> Transiti
 }
 
 pub fn Change.applied_to(self, machine: Machine) -> Machine {
+  claim @is_for(machine) and result == @on(machine)
+
   var rows = copy machine.rows
   rows[@site.state][@site.input] = Transition { target: @target, output: @site.output }
   Machine { input_count: machine.input_count, rows }
@@ -24,8 +56,15 @@ pub fn Change.applied_to(self, machine: Machine) -> Machine {
 
 // The outputs that the changed machine gives from its start.
 pub fn Change.run(self, machine: Machine, word: [Size]) -> List<Size> {
+  proved require @is_for(machine)
+
+  claim result == @on(machine).outputs(start_state, word)
+
   var state: Size = start_state, outputs = List<Size>()
-  for input in word {
+  for at, input in word {
+    invariant state == @on(machine).state_after(start_state, word[..at])
+      and outputs == @on(machine).outputs(start_state, word[..at])
+
     transition = @step(machine, state, input)
     outputs.push(transition.output)
     state = transition.target

@@ -1,8 +1,9 @@
 // Chooses tests that tell suspects apart.
 
 import ./changes { Change }
+import ./covering { covers_all }
 import ./likeness { like_targets, telling_word }
-import ./machine { Machine, Word }
+import ./machine { AnyWord, Machine, Word, same_outputs_in_parts, start_state }
 import ./word_tree { Full, WordTree, root }
 
 // Suspects share a group until some word gets different outputs from them.
@@ -11,28 +12,71 @@ data Rival { change: Change, group: Size }
 // Each word splits a group, so there are fewer words than suspects.
 pub fn telling_words(machine: Machine, suspects: [Change], max_steps: Size) -> List<Word>
     fails Full {
+  require every change in suspects { change.is_for(machine) }
+
+  claim if succeeds { result.sum(word => word.size) <= max_steps }
+  claim if succeeds {
+    every one in suspects {
+      every other in suspects {
+        one.on(machine).behaves_like(other.on(machine)) or tell_apart(result, machine, one, other)
+      }
+    }
+  }
+
   var tree = WordTree.new(max_steps), rivals = suspects.map(change => Rival { change, group: 0 })
   while first_tie(rivals) is some((kept, tied)) {
+    invariant tree.max_steps == max_steps and every rival in rivals { rival.change.is_for(machine) }
+    invariant stand_for(rivals, machine, suspects)
+    invariant are_grouped_by(rivals, machine, tree.words)
+
     (one, other) = (rivals[kept].change, rivals[tied].change)
+    spec earlier = rivals
     if telling_word(machine, one, other) is some(word) {
+      spec earlier_words = tree.words
       tree.add_suffix(root, word)
       rivals = split_by(machine, word, rivals)
+      prove every old_word in earlier_words { tree.words.has(old_word) }
+      proof split_keeps_grouping(earlier, rivals, machine, earlier_words, tree.words, word)
     } else {
       // They behave alike, so one can stand for the other, and for all that are like the other.
       is_like = like_targets(machine, other)
       rivals.retain(rival => {
         rival.change == one or rival.change.site != other.site or not is_like[rival.change.target]
       })
+
+      prove rivals.has(earlier[kept])
+      prove every rival in earlier {
+        rivals.has(rival) or rival.change.on(machine).behaves_like(other.on(machine))
+      }
+
+      prove every suspect in suspects { has_likeness(rivals, machine, suspect) } by {
+        likeness_is_kept(earlier, rivals, machine, earlier[kept], other, suspect)
+      }
     }
   }
 
-  tree.longest_words()
+  words = tree.longest_words()
+  prove every one in suspects {
+    every other in suspects {
+      one.on(machine).behaves_like(other.on(machine)) or tell_apart(words, machine, one, other)
+    }
+  } by {
+    lone_rivals_are_enough(rivals, machine, tree.words, one, other)
+    longer_words_tell_apart(tree.words, words, machine, one, other)
+  }
+
+  words
 }
 
 // The positions of the first two rivals that share a group.
 fn first_tie(rivals: [Rival]) -> (Size, Size)? {
+  claim if result is none { are_all_alone(rivals) }
+
   var firsts = Map<Size, Size>()
   for at, rival in rivals {
+    invariant every done in 0..at { firsts.get(rivals[done].group) == done }
+    invariant every _, first in firsts { first < at }
+
     first = firsts.get_or_insert(rival.group, at)
     if first != at { return (first, at) }
   }
@@ -42,11 +86,165 @@ fn first_tie(rivals: [Rival]) -> (Size, Size)? {
 
 // A word is tried on every group, since it often settles many more than the two that it was for.
 fn split_by(machine: Machine, word: [Size], rivals: [Rival]) -> List<Rival> {
+  proved require every rival in rivals { rival.change.is_for(machine) }
+
+  claim is_split(rivals, result, machine, word)
+
   var groups = Map<(Size, List<Size>), Size>(), split = List<Rival>()
   for at, rival in rivals {
+    invariant split.size == at and every done, earlier in split {
+      earlier.change == rivals[done].change
+        and groups.get((rivals[done].group, earlier.change.on(machine).outputs(start_state, word)))
+          == earlier.group
+    }
+
     group = groups.get_or_insert((rival.group, rival.change.run(machine, word)), at)
     split.push(Rival { ..rival, group })
   }
 
   split
+}
+
+// Whether one of the words gets different outputs from the two changed machines.
+pub spec fn tell_apart(words: [Word], machine: Machine, one: Change, other: Change) -> Bool {
+  any word in words { not one.on(machine).agrees_on(other.on(machine), word) }
+}
+
+// Whether each suspect behaves like one of the rivals.
+spec fn stand_for(rivals: [Rival], machine: Machine, suspects: [Change]) -> Bool {
+  every suspect in suspects { has_likeness(rivals, machine, suspect) }
+}
+
+spec fn has_likeness(rivals: [Rival], machine: Machine, suspect: Change) -> Bool {
+  any rival in rivals { suspect.on(machine).behaves_like(rival.change.on(machine)) }
+}
+
+// Whether the words tell apart any two rivals that are in different groups.
+spec fn are_grouped_by(rivals: [Rival], machine: Machine, words: [Word]) -> Bool {
+  every one in rivals {
+    every other in rivals {
+      one.group == other.group or tell_apart(words, machine, one.change, other.change)
+    }
+  }
+}
+
+// Whether these are the same rivals, and those that shared a group still do if they agree on the
+// word.
+spec fn is_split(before: [Rival], after: [Rival], machine: Machine, word: [Size]) -> Bool {
+  after.size == before.size and every a, one in before {
+    after[a].change == one.change and every b, other in before {
+      if one.group == other.group
+          and one.change.on(machine).agrees_on(other.change.on(machine), word) {
+        after[a].group == after[b].group
+      }
+    }
+  }
+}
+
+spec fn are_all_alone(rivals: [Rival]) -> Bool {
+  every a, one in rivals {
+    every b, other in rivals { a == b or one.group != other.group }
+  }
+}
+
+proof fn split_keeps_grouping(
+  before: [Rival],
+  after: [Rival],
+  machine: Machine,
+  words: [Word],
+  more_words: [Word],
+  word: Word,
+) {
+  require are_grouped_by(before, machine, words), is_split(before, after, machine, word)
+  require more_words.has(word), every earlier in words { more_words.has(earlier) }
+
+  claim are_grouped_by(after, machine, more_words)
+
+  prove every a in 0..after.size {
+    every b in 0..after.size {
+      after[a].group == after[b].group
+        or tell_apart(more_words, machine, before[a].change, before[b].change)
+    }
+  } by {
+    cases before[a].group == before[b].group
+  }
+}
+
+proof fn likeness_is_kept(
+  before: [Rival],
+  after: [Rival],
+  machine: Machine,
+  kept: Rival,
+  dropped: Change,
+  suspect: Change,
+) {
+  require has_likeness(before, machine, suspect), after.has(kept)
+  require kept.change.on(machine).behaves_like(dropped.on(machine))
+  require every rival in before {
+    after.has(rival) or rival.change.on(machine).behaves_like(dropped.on(machine))
+  }
+
+  claim has_likeness(after, machine, suspect)
+
+  prove every rival in before {
+    if suspect.on(machine).behaves_like(rival.change.on(machine)) and not after.has(rival) {
+      suspect.on(machine).behaves_like(kept.change.on(machine))
+    }
+  }
+}
+
+proof fn lone_rivals_are_enough(
+  rivals: [Rival],
+  machine: Machine,
+  words: [Word],
+  one: Change,
+  other: Change,
+) {
+  require are_all_alone(rivals), are_grouped_by(rivals, machine, words)
+  require has_likeness(rivals, machine, one), has_likeness(rivals, machine, other)
+
+  claim one.on(machine).behaves_like(other.on(machine)) or tell_apart(words, machine, one, other)
+
+  prove every word in words {
+    every rival in rivals {
+      (if one.on(machine).behaves_like(rival.change.on(machine)) {
+        one.on(machine).agrees_on(rival.change.on(machine), word)
+      })
+        and (if other.on(machine).behaves_like(rival.change.on(machine)) {
+          other.on(machine).agrees_on(rival.change.on(machine), word)
+        })
+    }
+  } by {
+    prove AnyWord { inputs: word }.inputs == word
+  }
+}
+
+proof fn longer_words_tell_apart(
+  words: [Word],
+  longer: [Word],
+  machine: Machine,
+  one: Change,
+  other: Change,
+) {
+  require covers_all(longer, words)
+
+  claim if tell_apart(words, machine, one, other) { tell_apart(longer, machine, one, other) }
+
+  prove every word in words {
+    every long in longer {
+      if word.is_prefix_of(long) and one.on(machine).agrees_on(other.on(machine), long) {
+        one.on(machine).agrees_on(other.on(machine), word)
+      }
+    }
+  } by {
+    prove long == word + long[word.size..]
+    same_outputs_in_parts(
+      one.on(machine),
+      start_state,
+      other.on(machine),
+      start_state,
+      word,
+      long[word.size..],
+    )
+  }
 }

@@ -1,10 +1,15 @@
 // What an implementation was seen to do in each test.
 
-import ./machine { Word }
+import ./machine { Machine, Word, start_state }
 import ./word_tree { WordTree, root }
 
 // A test's inputs, as far as it has outputs, and those outputs.
 pub data Run { inputs: Word, outputs: List<Size> } where inputs.size == outputs.size
+
+// Whether a machine gives all of the run's outputs.
+pub spec fn Run.is_given_by(self, machine: Machine) -> Bool {
+  machine.outputs(start_state, @inputs) == @outputs
+}
 
 // Two runs that have the same inputs through this step, and different outputs at it.
 pub data Conflict { earlier: Size, later: Size, step: Size }
