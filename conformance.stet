@@ -52,6 +52,13 @@ internal spec fn Model.is_made_from<Input: Owned, Output: Owned + Equal, State: 
   }
 }
 
+// Whether each of the machine's numbers stands for an input or an output.
+internal spec fn Model.is_well_numbered(self) -> Bool {
+  @machine.input_count == @inputs.size and every row in @machine.rows {
+    every transition in row { transition.output < @outputs.size }
+  }
+}
+
 // Whether these are the inputs that a word stands for.
 internal spec fn Model.spells(self, word: [Size], inputs: [Input]) -> Bool {
   are_below(word, @inputs.size) and identical(inputs, picked(@inputs, word))
@@ -68,6 +75,20 @@ internal spec fn Model.word_for<Input: Owned + Equal, Output: Owned>(
   inputs: [Input],
 ) -> [Size] {
   inputs.map(input => @inputs.find(input) else @inputs.size)
+}
+
+internal spec fn Model.state_after<Input: Owned + Equal, Output: Owned>(
+  self,
+  inputs: [Input],
+) -> Int {
+  @machine.state_after(start_state, @word_for(inputs))
+}
+
+internal spec fn Model.passes<Input: Owned + Equal, Output: Owned>(
+  self,
+  case: Test<Input, Output>,
+) -> Bool {
+  case.inputs.all(input => @inputs.has(input)) and @answers(@word_for(case.inputs), case.expected)
 }
 
 pub data TooManyStates { max_states: Size }

@@ -1,12 +1,17 @@
 // The package's rules, stated from end to end on the calls that a user makes. Nothing here is
 // compiled into a user's program.
 
-part proofs/by_equality, proofs/end_to_end
+part proofs/by_equality, proofs/end_to_end, proofs/explanations
 
-import ./conformance { Model, Suite, explore, explore_by_equality }
+import ./conformance { Explanation, Model, Suite, explore, explore_by_equality }
 import ./core/behaviour { outputs_of, state_after, table_keeps_step, treats_equals_alike }
+import ./core/explaining {
+  fault_of, follow_up_shows_difference, has_exact_suspects, is_about, is_disagreement, is_listed,
+  routes_lead_to_states, word_is_found_again, has_surplus,
+}
+import ./core/faults { Fault }
 import ./core/fewest { acts_as, none_is_smaller }
-import ./core/machine { AnyWord, Machine, Transition, start_state }
+import ./core/machine { AnyWord, Machine, Transition, output_at, start_state }
 import ./core/stepping { are_below, has_no_repeats, is_table_of, picked }
 import ./core/wp
 
@@ -202,5 +207,156 @@ pub proof fn tests_expect_what_was_written(written: Written, extra_states: Size,
     } by {
       answers_as_written(model, written.behaviour, words[at])
     }
+  }
+}
+
+// All that a user gives in order to get an explanation, other than the model.
+pub data Evidence { suite: Suite<Int, Int>, results: List<List<Int>>, is_hashed: Bool }
+
+pub fn Evidence.explained_by(self, model: Model<Int, Int>) -> Explanation<Int, Int> {
+  claim has_no_repeats(model.inputs) and succeeds == @suite.tests.all(case => model.passes(case))
+  claim if succeeds {
+    (result is :passed) == (@results == @suite.tests.map(case => case.expected))
+  }
+
+  claim if succeeds and not has_surplus(@suite.tests, @results) {
+    (result is :faulty(_) | :unrepeatable(_))
+      == any at, outputs in @results { not outputs.is_prefix_of(@suite.tests[at].expected) }
+  }
+
+  claim if succeeds and result is :unrepeatable(disagreement) {
+    is_disagreement(disagreement, @suite.tests, @results)
+  }
+
+  claim if succeeds and result is :faulty(diagnosis) {
+    is_about(diagnosis, model) and has_exact_suspects(diagnosis, model, @suite.tests, @results)
+  }
+
+  if @is_hashed {
+    model.explain(@suite, @results)
+  } else {
+    model.explain_by_equality(@suite, @results)
+  }
+}
+
+// A suite that my model wrote is never refused, however it's been filtered or reordered.
+pub proof fn own_tests_are_explained(
+  written: Written,
+  extra_states: Size,
+  max_steps: Size,
+  evidence: Evidence,
+) {
+  claim if written.model() returns model
+      and model.suite(extra_states, max_steps) returns suite
+      and evidence.suite.tests.all(case => suite.tests.has(case)) {
+    not (evidence.explained_by(model) fails)
+  }
+
+  if written.model() returns model
+      and model.suite(extra_states, max_steps) returns suite
+      and evidence.explained_by(model) fails {
+    spec words = wp.generate(model.machine, extra_states, max_steps)
+    prove every at, case in suite.tests { model.passes(case) } by {
+      word_is_found_again(model, words[at])
+    }
+  }
+}
+
+// I'm told "passed" just when there's no mismatch.
+pub proof fn passed_is_no_mismatch(model: Model<Int, Int>, evidence: Evidence) {
+  claim if evidence.explained_by(model) returns explanation {
+    (explanation is :passed) == (evidence.suite.first_mismatch(evidence.results) is none)
+  }
+}
+
+// I'm never told "unrepeatable" for a deterministic implementation that's reset, even if some of
+// its tests stopped early.
+pub proof fn deterministic_is_repeatable(
+  model: Model<Int, Int>,
+  evidence: Evidence,
+  implementation: Behaviour,
+) {
+  spec tests = evidence.suite.tests
+
+  require every at in 0..min(evidence.results.size, tests.size) {
+    evidence.results[at].is_prefix_of(implementation.outputs(tests[at].inputs))
+  }
+
+  claim if evidence.explained_by(model) returns explanation { explanation is not :unrepeatable(_) }
+
+  if evidence.explained_by(model) returns explanation and explanation is :unrepeatable(found) {
+    same_start_same_outputs(implementation, found.inputs, tests[found.earlier_test_index].inputs)
+    same_start_same_outputs(implementation, found.inputs, tests[found.later_test_index].inputs)
+  }
+}
+
+// The suspects are exactly the one-transition changes that give all my outputs.
+pub proof fn suspects_are_exact(written: Written, evidence: Evidence, fault: Fault<Int, Int>) {
+  claim if written.model() returns model
+      and evidence.explained_by(model) returns explanation
+      and explanation is :faulty(diagnosis) {
+    is_listed(fault, diagnosis)
+      == (fault.is_in(model) and fault.gives(model, evidence.suite.tests, evidence.results))
+  }
+
+  if written.model() returns model { made_model_is_well_numbered(model, written.behaviour) }
+}
+
+// The routes that name a suspect's two states lead to them.
+pub proof fn routes_lead_to_their_states(model: Model<Int, Int>, evidence: Evidence, at: Size) {
+  claim if evidence.explained_by(model) returns explanation
+      and explanation is :faulty(diagnosis)
+      and diagnosis.suspects.get(at) is some(suspect)
+      and suspect.state.inputs() returns route
+      and suspect.next_state.inputs() returns next_route {
+    model.state_after(route) == fault_of(suspect).state
+      and model.state_after(next_route) == fault_of(suspect).next_state
+  }
+
+  if evidence.explained_by(model) returns explanation
+      and explanation is :faulty(diagnosis)
+      and at < diagnosis.suspects.size {
+    routes_lead_to_states(diagnosis, model, at)
+  }
+}
+
+// The follow-up keeps to my limit.
+pub fn follow_up_within(explanation: Explanation<Int, Int>, max_steps: Size) -> Suite<Int, Int> {
+  claim if succeeds { result.tests.sum(case => case.inputs.size) <= max_steps }
+
+  explanation.follow_up(max_steps)
+}
+
+// Any two suspects that behave differently give different outputs on some follow-up test.
+pub proof fn follow_up_tells_suspects_apart(
+  written: Written,
+  evidence: Evidence,
+  max_steps: Size,
+  one: Fault<Int, Int>,
+  other: Fault<Int, Int>,
+  sequence: Sequence,
+) {
+  require sequence.inputs.all(input => written.inputs.has(input))
+
+  claim if written.model() returns model
+      and evidence.explained_by(model) returns explanation
+      and explanation is :faulty(diagnosis)
+      and is_listed(one, diagnosis)
+      and is_listed(other, diagnosis)
+      and one.outputs(model, sequence.inputs) != other.outputs(model, sequence.inputs)
+      and explanation.follow_up(max_steps) returns more {
+    any case in more.tests {
+      one.outputs(model, case.inputs) != other.outputs(model, case.inputs)
+    }
+  }
+
+  if written.model() returns model
+      and evidence.explained_by(model) returns explanation
+      and explanation is :faulty(diagnosis)
+      and is_listed(one, diagnosis)
+      and is_listed(other, diagnosis)
+      and one.outputs(model, sequence.inputs) != other.outputs(model, sequence.inputs) {
+    made_model_is_well_numbered(model, written.behaviour)
+    follow_up_shows_difference(explanation, model, max_steps, one, other, sequence.inputs)
   }
 }

@@ -1,6 +1,7 @@
 // Turns the inputs or outputs of a user's tests back into the numbers that a model's machine uses.
 
 import ./numbering { Numbering }
+import ./stepping { has_no_repeats }
 
 pub type Codebook<T: Equal + Owned, Values: Numbering<T> + Owned> {
   numbering: Values,
@@ -8,10 +9,19 @@ pub type Codebook<T: Equal + Owned, Values: Numbering<T> + Owned> {
   nan_number: Size?,
 }
 
+// The values so far, each at its number.
+pub spec fn Codebook.values(self) -> [T] { @numbering.values() }
+
 // Takes an empty numbering, and numbers each of the model's values by its position.
 pub fn Codebook.of(known: [T], take empty: Values) -> Codebook<T, Values> {
+  proved require empty.values().size == 0
+
+  claim identical(result.values(), known) and has_no_repeats(known)
+
   var numbering = empty, nans = List<Size>()
   for at, value in known {
+    invariant identical(numbering.values(), known[..at]) and has_no_repeats(known[..at])
+
     if numbering.number_of(value) != at { panic("a model lists each value once") }
     if value != value { nans.push(at) }
   }
@@ -21,11 +31,40 @@ pub fn Codebook.of(known: [T], take empty: Values) -> Codebook<T, Values> {
 }
 
 // A value that the model doesn't have gets a number beyond the model's.
-pub fn Codebook.number_of(edit self, value: T) -> Size {
+fn Codebook.number_of(edit self, value: T) -> Size {
+  claim (old self).values().is_prefix_of(@values())
+  claim if has_no_repeats((old self).values()) { has_no_repeats(@values()) }
+  claim if value == value { @values().get(result) == value }
+
   if value == value { return @numbering.number_of(value) }
   number = @nan_number else @numbering.number_of(value)
   @nan_number = number
   number
 }
 
-pub fn Codebook.numbered(self, number: Size) -> T { @numbering.numbered(number) }
+pub fn Codebook.numbered(self, number: Size) -> T {
+  claim number < @values().size and identical(result, @values()[number])
+
+  @numbering.numbered(number)
+}
+
+pub fn Codebook.numbers_of(edit self, values: [T]) -> List<Size> {
+  proved require has_no_repeats(@values())
+
+  claim (old self).values().is_prefix_of(@values()) and has_no_repeats(@values())
+  claim result.size == values.size and every at, value in values {
+    if value == value { @values().get(result[at]) == value }
+  }
+
+  var numbers = List<Size>()
+  for at, value in values {
+    invariant (old self).values().is_prefix_of(@values()) and has_no_repeats(@values())
+    invariant numbers.size == at and every done in 0..at {
+      if values[done] == values[done] { @values().get(numbers[done]) == values[done] }
+    }
+
+    numbers.push(@number_of(value))
+  }
+
+  numbers
+}

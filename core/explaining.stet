@@ -1,13 +1,21 @@
 // Reaches the verdict on a run of a suite.
 
+part explaining_proofs, explaining_terms
+
+import ./changes { Change, Site }
 import ./codebook { Codebook }
 import ./explanation { Diagnosis, Disagreement, Explanation, InvalidTest, Suspect, Symptom }
-import ./machine { Machine, Word, start_state }
+import ./faults {
+  Fault, are_runs_of, extend_outputs, fault_acts_as_change, fault_explains_as_change, picks_differ,
+}
+import ./follow_up { tell_apart, telling_words }
+import ./machine { AnyWord, Word, start_state }
 import ./numbering { Numbering }
 import ./runs { Run, first_conflict }
 import ./state_names { Route, StateNames }
+import ./stepping { are_below, has_no_repeats, picked }
 import ./suite { Test }
-import ./suspects { find_suspects }
+import ./suspects { find_suspects, is_suspect }
 import ./symptoms { group_by_slip }
 import ../conformance { Model }
 
@@ -19,6 +27,26 @@ pub fn explain_run<Input: Equal + Copy + Owned, Output: Equal + Copy + Owned, In
   take no_inputs: Inputs,
   take no_outputs: Outputs,
 ) -> Explanation<Input, Output> fails InvalidTest {
+  proved require no_inputs.values().size == 0 and no_outputs.values().size == 0
+
+  claim has_no_repeats(model.inputs) and succeeds == tests.all(case => model.passes(case))
+  claim if succeeds {
+    (result is :passed) == (results == tests.map(case => case.expected))
+  }
+
+  claim if succeeds and not has_surplus(tests, results) {
+    (result is :faulty(_) | :unrepeatable(_))
+      == any at, outputs in results { not outputs.is_prefix_of(tests[at].expected) }
+  }
+
+  claim if succeeds and result is :unrepeatable(disagreement) {
+    is_disagreement(disagreement, tests, results)
+  }
+
+  claim if succeeds and result is :faulty(diagnosis) {
+    is_about(diagnosis, model) and has_exact_suspects(diagnosis, model, tests, results)
+  }
+
   words = words_of(model, tests, no_inputs)
   if first_surplus(tests, results) is some(test_index) { return :surplus(test_index) }
 
@@ -32,6 +60,7 @@ pub fn explain_run<Input: Equal + Copy + Owned, Output: Equal + Copy + Owned, In
 
   var outputs = Codebook<Output, Outputs>.of(model.outputs, no_outputs)
   runs = runs_of(words, results, edit outputs)
+  prove are_runs_of(runs, model, outputs.values(), tests, results)
   if first_conflict(runs) is some(conflict) {
     return :unrepeatable(Disagreement {
       earlier_test_index: conflict.earlier,
@@ -41,6 +70,22 @@ pub fn explain_run<Input: Equal + Copy + Owned, Output: Equal + Copy + Owned, In
       later_output: results[conflict.later][conflict.step],
     })
   }
+
+  :faulty(diagnose(model, tests, results, runs, outputs, unfinished.size))
+}
+
+fn diagnose<Input: Equal + Copy + Owned, Output: Equal + Copy + Owned, Outputs: Numbering<Output> + Owned>(
+  model: Model<Input, Output>,
+  tests: [Test<Input, Output>],
+  results: [List<Output>],
+  runs: [Run],
+  outputs: Codebook<Output, Outputs>,
+  unfinished_count: Size,
+) -> Diagnosis<Input, Output> {
+  proved require extend_outputs(outputs.values(), model)
+    and are_runs_of(runs, model, outputs.values(), tests, results)
+
+  claim is_about(result, model) and has_exact_suspects(result, model, tests, results)
 
   names = StateNames.of(model.machine, model.inputs)
   symptoms = group_by_slip(model.machine, runs).map(group => Symptom {
@@ -61,7 +106,17 @@ pub fn explain_run<Input: Equal + Copy + Owned, Output: Equal + Copy + Owned, In
     output: outputs.numbered(change.site.output),
   })
 
-  :faulty(Diagnosis { symptoms, suspects, unfinished_count: unfinished.size, model, changes })
+  diagnosis = Diagnosis.new(
+    symptoms,
+    suspects,
+    unfinished_count,
+    model,
+    changes,
+    proof_only(outputs.values()),
+  )
+
+  proof changes_make_exact_suspects(diagnosis, model, runs, tests, results)
+  diagnosis
 }
 
 // Returns each test's inputs as numbers, if the model would pass them all.
@@ -70,9 +125,31 @@ fn words_of<Input: Equal + Copy + Owned, Output: Equal + Copy + Owned, Inputs: N
   tests: [Test<Input, Output>],
   take no_inputs: Inputs,
 ) -> List<Word> fails InvalidTest {
+  proved require no_inputs.values().size == 0
+
+  claim has_no_repeats(model.inputs) and succeeds == tests.all(case => model.passes(case))
+  claim if succeeds {
+    result.size == tests.size and every at, case in tests {
+      model.spells(result[at], case.inputs) and case.expected.size == case.inputs.size
+    }
+  }
+
   var inputs = Codebook<Input, Inputs>.of(model.inputs, no_inputs), words = List<Word>()
   for test_index, case in tests {
-    word = case.inputs.map(input => inputs.number_of(input))
+    invariant model.inputs.is_prefix_of(inputs.values()) and has_no_repeats(inputs.values())
+    invariant words.size == test_index and every at in 0..test_index {
+      model.passes(tests[at])
+        and model.spells(words[at], tests[at].inputs)
+        and tests[at].expected.size == tests[at].inputs.size
+    }
+
+    word = inputs.numbers_of(case.inputs)
+    prove every at, input in case.inputs {
+      model.inputs.has(input) == (word[at] < model.inputs.size)
+        and (word[at] >= model.inputs.size or model.inputs.find(input) == word[at])
+    }
+
+    prove if are_below(word, model.inputs.size) { word == model.word_for(case.inputs) }
     if word.any(input => input >= model.inputs.size) or model.outputs_for(word) != case.expected {
       fail InvalidTest { test_index }
     }
@@ -88,12 +165,18 @@ fn runs_of<Output: Equal + Owned, Outputs: Numbering<Output> + Owned>(
   results: [List<Output>],
   edit outputs: Codebook<Output, Outputs>,
 ) -> List<Run> {
+  proved require has_no_repeats(outputs.values())
+
+  claim (old outputs).values().is_prefix_of(outputs.values()) and has_no_repeats(outputs.values())
+  claim result.size == results.size and are_numbered(result, words, results, outputs.values())
+
   var runs = List<Run>()
   for at, given in results {
-    runs.push(Run {
-      inputs: copy words[at][..given.size],
-      outputs: given.map(output => outputs.number_of(output)),
-    })
+    invariant (old outputs).values().is_prefix_of(outputs.values())
+      and has_no_repeats(outputs.values())
+    invariant runs.size == at and are_numbered(runs, words, results, outputs.values())
+
+    runs.push(Run { inputs: copy words[at][..given.size], outputs: outputs.numbers_of(given) })
   }
 
   runs
@@ -103,6 +186,8 @@ fn first_surplus<Input: Owned, Output: Owned>(
   tests: [Test<Input, Output>],
   results: [List<Output>],
 ) -> Size? {
+  claim (result is not none) == has_surplus(tests, results)
+
   for at, outputs in results {
     if at >= tests.size or outputs.size > tests[at].inputs.size { return at }
   }
@@ -121,6 +206,11 @@ fn unfinished_tests<Input: Owned, Output: Equal + Owned>(
   tests: [Test<Input, Output>],
   results: [List<Output>],
 ) -> List<Size> {
+  claim result.is_empty() == every at, case in tests {
+    at < results.size
+      and (results[at].size >= case.expected.size or is_wrong(results[at], case.expected))
+  }
+
   var unfinished = List<Size>()
   for at, case in tests {
     if at >= results.size

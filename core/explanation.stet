@@ -31,14 +31,27 @@ pub data Disagreement<Input: Owned, Output: Owned> {
 
 pub type Diagnosis<Input: Owned, Output: Owned> {
   // In the order of their examples, shortest and then earliest first.
-  pub symptoms: List<Symptom<Input, Output>>,
+  pub readonly symptoms: List<Symptom<Input, Output>>,
   // All of them, by state, input and then next state. There are none if no single wrong transition
   // explains the results.
-  pub suspects: List<Suspect<Input, Output>>,
-  pub unfinished_count: Size,
+  pub readonly suspects: List<Suspect<Input, Output>>,
+  pub readonly unfinished_count: Size,
   // For the follow-up: the model, and the suspects as changes to its machine.
-  internal model: Model<Input, Output>,
-  internal changes: List<Change>,
+  internal readonly model: Model<Input, Output>,
+  internal readonly changes: List<Change>,
+  // What the changes' output numbers stand for, for the claims.
+  internal readonly outputs: ProofOnly<List<Output>>,
+}
+
+internal fn Diagnosis.new(
+  take symptoms: List<Symptom<Input, Output>>,
+  take suspects: List<Suspect<Input, Output>>,
+  unfinished_count: Size,
+  take model: Model<Input, Output>,
+  take changes: List<Change>,
+  take outputs: ProofOnly<List<Output>>,
+) -> Diagnosis<Input, Output> {
+  Diagnosis { symptoms, suspects, unfinished_count, model, changes, outputs }
 }
 
 pub Diagnosis<Input: Owned + Equal, Output: Owned + Equal> is Equal {
@@ -93,10 +106,21 @@ pub fn Explanation.follow_up<Input: Owned + Copy, Output: Owned + Copy>(
   self,
   max_steps: Size,
 ) -> Suite<Input, Output> fails FollowUpTooLarge {
+  claim if succeeds { result.tests.sum(case => case.inputs.size) <= max_steps }
+  claim if succeeds and self is :faulty(diagnosis) {
+    words = telling_words(diagnosis.model.machine, diagnosis.changes, max_steps)
+    result.tests.size == words.size and every at, case in result.tests {
+      diagnosis.model.spells(words[at], case.inputs)
+        and diagnosis.model.answers(words[at], case.expected)
+    }
+  }
+
   :faulty(diagnosis) = self else return Suite { tests: [] }
   words = telling_words(diagnosis.model.machine, diagnosis.changes, max_steps) catch _ {
     fail FollowUpTooLarge { max_steps }
   }
 
-  diagnosis.model.suite_of(words)
+  more = diagnosis.model.suite_of(words)
+  prove more.tests.map(case => case.inputs.size) == words.map(word => word.size)
+  more
 }

@@ -58,8 +58,14 @@ pub fn Routes.of(machine: Machine) -> Routes {
 
 // Spells out the route at this position.
 pub fn Routes.word(self, position: Size) -> Word {
+  require position < @list.size
+
+  claim result == @words[position]
+
   var word = Word(), at = position
   while at > 0 {
+    invariant at < @list.size and @words[position] == @words[at] + word.reversed()
+
     word.push(@list[at].input)
     at = @list[at].parent
   }
