@@ -4,9 +4,10 @@
 // every wrong run has to take it by its first wrong output, and only the rest of each run that
 // takes it has to be tried.
 
-part suspects_terms
+part survivors, suspects_terms
 
 import ./changes { Change, Site }
+import ./leaps { Beat, after_beats, leap_through, leaps_for }
 import ./likeness { like_targets, telling_word }
 import ./machine { AnyWord, Machine, Transition, start_state }
 import ./runs { Run }
@@ -17,9 +18,6 @@ type Visits = Map<Size, Size>
 
 // `visits` has a row for each state, as the machine does.
 data Trace { visits: List<List<Visits>>, wrong_runs: List<Size> }
-
-// Where the machine with this target has got to in a run.
-data Walker { target: Size, state: Size }
 
 // Whether the machine gives all the runs' outputs once it has this change.
 pub spec fn is_suspect(machine: Machine, runs: [Run], change: Change) -> Bool {
@@ -185,89 +183,6 @@ fn all_states(machine: Machine) -> List<Size> {
 fn new_targets(machine: Machine, site: Site) -> List<Size> {
   own = machine.rows[site.state][site.input]
   all_states(machine).filter(target => Transition { target, output: site.output } != own)
-}
-
-// Returns the targets that give a run's outputs, from the step where it takes the change. Trying
-// them side by side is several times faster than trying each in turn.
-fn survivors(
-  machine: Machine,
-  site: Site,
-  targets: [Size],
-  run: Run,
-  first_step: Size,
-) -> List<Size> {
-  proved require site.state < machine.size()
-    and site.input < machine.input_count
-    and enters_at(machine, run, site, first_step)
-  proved require every target in targets { target < machine.size() }
-
-  claim every target in result { target < machine.size() }
-  claim every target in targets {
-    if run.is_given_by(Change { site, target }.on(machine)) { result.has(target) }
-  }
-
-  prove every target in targets {
-    is_visit(Change { site, target }.on(machine), run, site.state, site.input, first_step)
-  } by {
-    same_until_visited(machine, run, Change { site, target }, run.inputs.size)
-  }
-
-  prove every target in targets {
-    every step in 0..run.inputs.size + 1 {
-      if run.is_given_by(Change { site, target }.on(machine)) {
-        is_right_until(Change { site, target }.on(machine), run, step)
-      }
-    }
-  } by {
-    given_is_right_throughout(Change { site, target }.on(machine), run, step)
-  }
-
-  var walkers = targets.map(target => Walker { target, state: site.state })
-  for step in first_step..run.inputs.size {
-    invariant are_on_course(machine, site, run, step, walkers)
-    invariant every target in targets {
-      if run.is_given_by(Change { site, target }.on(machine)) {
-        walkers.any(walker => walker.target == target)
-      }
-    }
-
-    if walkers.is_empty() { break }
-    advance(machine, site, run, step, edit walkers)
-  }
-
-  walkers.map(walker => walker.target)
-}
-
-// Moves each walker on by one step of the run, and drops those that don't give its output.
-fn advance(machine: Machine, site: Site, run: Run, step: Size, edit walkers: List<Walker>) {
-  proved require site.state < machine.size() and site.input < machine.input_count
-  proved require step < run.inputs.size and are_on_course(machine, site, run, step, walkers)
-
-  claim are_on_course(machine, site, run, step + 1, walkers)
-  claim every walker in old walkers {
-    is_kept_if_right(machine, site, run, step + 1, walker.target, walkers)
-  }
-
-  (input, output) = (run.inputs[step], run.outputs[step])
-  var kept: Size = 0
-  for at in 0..walkers.size {
-    invariant kept <= at
-      and walkers.size == old walkers.size
-      and every later in at..walkers.size { walkers[later] == (old walkers)[later] }
-    invariant are_on_course(machine, site, run, step + 1, walkers[..kept])
-    invariant every done in 0..at {
-      is_kept_if_right(machine, site, run, step + 1, (old walkers)[done].target, walkers[..kept])
-    }
-
-    walker = walkers[at]
-    transition = Change { site, target: walker.target }.step(machine, walker.state, input)
-    if transition.output == output {
-      walkers[kept] = Walker { ..walker, state: transition.target }
-      kept += 1
-    }
-  }
-
-  walkers.truncate(kept)
 }
 
 // Says of each state whether it's a suspect's target, given a list that has all those that are.

@@ -135,6 +135,41 @@ spec fn is_kept_if_right(
     or any walker in walkers { walker.target == target }
 }
 
+// Whether there's still a walker for each of the targets that gives the whole run.
+spec fn has_all_that_give(
+  machine: Machine,
+  site: Site,
+  run: Run,
+  targets: [Size],
+  walkers: [Walker],
+) -> Bool {
+  every target in targets {
+    if run.is_given_by(Change { site, target }.on(machine)) {
+      any walker in walkers { walker.target == target }
+    }
+  }
+}
+
+spec fn repeats_until(run: Run, step: Int, end: Int) -> Bool {
+  0 <= step < run.inputs.size and end <= run.inputs.size and every later in step..end {
+    run.inputs[later] == run.inputs[step] and run.outputs[later] == run.outputs[step]
+  }
+}
+
+proof fn beats_follow_the_run(machine: Machine, run: Run, step: Int, end: Int) {
+  spec beat = Beat { input: run.inputs[step], output: run.outputs[step] }
+
+  require step <= end, repeats_until(run, step, end), is_right_until(machine, run, step)
+  decreases end
+
+  claim match after_beats(machine, beat, state_at(machine, run, step), end - step) {
+    some(state) => is_right_until(machine, run, end) and state == state_at(machine, run, end)
+    none => not is_right_until(machine, run, end)
+  }
+
+  if end > step { beats_follow_the_run(machine, run, step, end - 1) }
+}
+
 proof fn right_until_is_a_prefix(machine: Machine, run: Run, step: Int) {
   require 0 <= step <= run.inputs.size
   decreases step

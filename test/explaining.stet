@@ -27,6 +27,9 @@ fn count(state: Int, amount: Int) -> (Int, Int) {
   ((state + amount) % 1000, Int(state + amount == 1000))
 }
 
+// The same with one input, so its suite is one test.
+fn tick(state: Int, _input: Int) -> (Int, Int) { ((state + 1) % 5000, Int(state == 4999)) }
+
 // A button, which says as it's released whether it was held for long enough.
 fn hold(ticks: Int, input: Int) -> (Int, Int) {
   if input == 0 { (min(ticks + 1, 999), 0) } else { (0, Int(ticks == 999)) }
@@ -101,6 +104,11 @@ fn main() {
   // Any tick but the last five could have skipped five.
   timed("a counter that skips", () => {
     has_like_suspects(explain(2, count, Fault { state: 600, input: 1, next: 606 }), 995)
+  })
+
+  timed("a clock that skips", () => {
+    explain(1, tick, Fault { state: 600, input: 0, next: 606 }) is :faulty(diagnosis)
+      and diagnosis.suspects.size == 4995
   })
 
   timed("1,000 inputs and 500,000 outputs", () => {

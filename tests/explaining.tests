@@ -1,6 +1,6 @@
 // Compares explanations with slow, plain readings of the rules for them.
 
-import conformance { Disagreement, Suite }
+import conformance { Disagreement, Suite, Test }
 import random
 import ./machines { Table }
 import ./trials { Plan, Trial }
@@ -179,6 +179,8 @@ test "a timer with any one fault has just the suspects that give all the outputs
   tests =
     trial.model().suite(extra_states: 0, max_steps: 10_000).tests.filter(_ => rng.below(3) > 0)
   for _ in 0..30 { trial.suite.tests += tests }
+  ticking = List.filled(if seed % 3 == 0 { 300 } else { 1 }, 0)  // So many ticks are leapt through.
+  trial.suite.tests.insert(0, Test { inputs: ticking, expected: trial.written.run(ticking) })
   trial.results = trial.suite.tests.map(case => trial.implementation.run(case.inputs))
   expect_exact_suspects(trial)
 }
