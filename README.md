@@ -56,12 +56,67 @@ It prints `test 3, after [coin, coin, push, push]: expected false, but got true`
 
 Count the allowance from `state_count()`, and not from the states that you wrote, since there may be fewer.
 
+## Explaining a failed run
+A mismatch shows where a fault came out, and seldom where it is. These are the results of a turnstile that stays open after a push:
+
+```stet
+model = conformance.explore(false, Action.all, turnstile)
+suite = model.suite(extra_states: 0, max_steps: 10_000)
+results: List<List<Bool>> = [[false, false], [false, false, true], [false, true, true]]
+Console.print("{model.explain(suite, results)}")
+```
+
+```text
+faulty: 1 test with a wrong output, and 0 unfinished
+1 symptom:
+  push in state []: expected false, but got true, in 1 test (test 2, after [coin, push, push])
+1 suspect, if a single transition is wrong:
+  push in state [coin] goes to [coin] and gives true
+```
+
+A state is named by its route: the shortest inputs that reach it, and among those the first in the order that you listed the inputs.
+
+**Suspects assume a single wrong transition in the minimised model.** An implementation with two faults, or with extra states, may have no suspects, or only innocent ones. So may one that's wrong in just one of several states that were merged.
+
+| Call | What it does |
+|-|-|
+| `model.explain(suite, results)` | Returns an `Explanation`, to print or to `match` on. The suite may have been filtered or joined. If the model wouldn't pass one of its tests, this fails with `InvalidTest`, which gives the first. |
+| `model.explain_by_equality(…)` | The same, for inputs or outputs that can't be hashed. It suits some hundreds of different ones. |
+| `explanation.follow_up(max_steps)` | A suite that tells the suspects apart, and expects the model's outputs. It has fewer tests than there are suspects, and none unless two behave differently. If they'd have more than `max_steps` inputs between them, it fails with `FollowUpTooLarge`. |
+| `route.inputs()` | The inputs of a symptom's or a suspect's `state`, or of a `next_state`. |
+
+The explanation is the first of these that applies:
+
+| Verdict | What it means |
+|-|-|
+| `:surplus(test_index)` | This is the first result that has no test, or more outputs than its test has inputs. |
+| `:unrepeatable(disagreement)` | Two tests gave different outputs while their inputs were still the same, so the rig or the implementation is flaky. It has the first test that disagrees with an earlier one, the earliest such test, their inputs through that step, and both outputs. |
+| `:faulty(diagnosis)` | Some output is wrong. It has the `symptoms`, the `suspects` and the `unfinished_count`. |
+| `:unfinished(count, first_test_index)` | These tests have no wrong output, but lack their results or some outputs. |
+| `:passed` | There's no mismatch. |
+
+A **symptom** groups the tests whose first wrong outputs have the same `state`, `input` and `actual` output. It also has the `expected` output, its `test_count`, and the test that shows it soonest, as `example_test_index` and `example_inputs`. The shortest example comes first, and then the earliest.
+
+A **suspect** is a change to one transition with which the model gives every output that you brought back, even after a wrong one. It has the `state` and `input`, and the new `next_state` and `output`. They're ordered by state, input and next state. A report shortens a long list, but the diagnosis has them all.
+
+To narrow them down, run the follow-up and explain again. Results go by position, so if some are missing, add an empty one for each before you join more on.
+
+```stet
+more = model.explain(suite, results).follow_up(max_steps: 10_000)
+joined = conformance.Suite { tests: suite.tests + more.tests }
+explanation = model.explain(joined, results + more.tests.map(case => run_real_turnstile(case.inputs)))
+```
+
 ## Size and speed
 Each extra state multiplies the suite by about the number of inputs. With four inputs, 20 states and 6 extra take 7 million steps, and 50,000 states with none extra take 14 million. Each is written in about a second or less, in a few hundred MB. A counter with a million states is explored and minimised in under a second.
 
 Time grows with the square of the states if it takes a long run of inputs to tell them apart, as in a counter. The suite then does too, unless the model has only one input. Such a model takes a few seconds at 10,000 states, and half a minute at 30,000, whatever the limit.
 
 A refusal can cost as much as filling the limit: about two seconds and 500 MB for each 10 million steps. So choose a `max_steps` that your memory could hold.
+
+Explaining three million steps takes about a second, or several for a lock, a button or a counter. It tries every next state for each transition that all the wrong tests took. So it's slower if there are thousands of both, however few the steps: a clock of 10,000 ticks takes 15 seconds. It's slower still if the tests take long, varied runs of inputs to rule each one out. A timer that never fires has a suspect for each pair of its states, at about 100 bytes each.
+
+A follow-up runs each of its tests on each suspect. Telling 1,000 suspects apart with 1.4 million steps takes about ten seconds.
 
 ## What's proved
 proved.stet states these on the calls that you make, from your step function to the verdict of `first_mismatch`:
@@ -72,6 +127,12 @@ proved.stet states these on the calls that you make, from your step function to 
 - Exploring a model that has no NaN is never refused, unless you gave a limit on states.
 - A suite has at most `max_steps` steps. If some limit gets you a suite, no limit that it fits is refused.
 
+It states these of explanations:
+- The suspects are exactly the one-transition changes to the minimised model that give all your outputs, and their routes lead to their states.
+- You're told `passed` just when `first_mismatch` finds nothing, and never `unrepeatable` for a deterministic implementation that's reset. Unless a result is surplus, a wrong output makes the run `faulty` or `unrepeatable`.
+- A suite is refused just when the model wouldn't pass one of its tests, so never for tests that it wrote.
+- If you get a follow-up, it has at most `max_steps` steps, and any two suspects that behave differently give different outputs on one of its tests.
+
 These are proved too:
 - Every state of the minimised model can be reached, and no two behave alike.
 - A suite is refused only if no tests within the limit could run the Wp method's words. That's for the word to each state and the W that this package chooses, and another choice might need fewer steps. core/wp_definition.stet says which words those are.
@@ -79,10 +140,10 @@ These are proved too:
 
 **Where the proofs stop:**
 - They're about calls that return or are refused, and not about one that panics or runs out of memory.
-- Stet proves generic code for particular types. The first list is proved for every finite step function whose states, inputs and outputs are Ints, by either way of exploring. Your types run the same code.
+- Stet proves generic code for particular types. The first two lists are proved for every finite step function whose states, inputs and outputs are Ints, by either way of exploring or explaining. Your types run the same code.
 - For Sets and floats, only one of those rules is proved: each test expects what your step function gives, provided that the function treats equal states alike.
 
-**Checked on every call:** the states that were merged behave alike. The proofs above rest on that check, and the package panics if it ever fails.
+**Checked on every call:** the states that were merged behave alike, and so do the suspects that were taken to. An explanation also checks that the model lists each input and output once, and numbers its states in the order of their routes. The proofs above rest on those checks, and the package panics if one ever fails.
 
 **Only tested,** on generated machines of up to 80 states and 8 inputs, and a few with thousands of states or more:
 - Exploring and generating end, and don't panic.
@@ -90,5 +151,7 @@ These are proved too:
 - A suite or a refusal takes time in proportion to the limit, for locks, buttons and grids.
 
 Smaller generated machines, or examples, test the rest: that no test is a prefix of another, that each state's word and W's words are as short as they can be, that `max_states` is exact, that an input that's listed twice counts once, what happens to a NaN, `step_count`, and the messages.
+
+The rest of an explanation is only tested, against slow, plain versions on generated runs of up to 12 states: the symptoms, the order of the suspects and that none is listed twice, that routes are the shortest and first, which surplus, disagreement or unfinished tests are given, and that no disagreement is missed. So is that a follow-up expects the model's outputs, has fewer tests than suspects, and is refused only if it doesn't fit. Examples test which invalid test is given, NaNs, the report and the speed.
 
 The guarantee is also tested from end to end, with every two-input, two-output machine of two states, every one of three states against a sample of models, and faults hidden behind extra states.
