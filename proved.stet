@@ -11,7 +11,7 @@ import ./core/explaining {
 }
 import ./core/faults { Fault }
 import ./core/fewest { acts_as, none_is_smaller }
-import ./core/machine { AnyWord, Machine, Transition, output_at, start_state }
+import ./core/machine { AnyWord, Machine, Transition, start_state }
 import ./core/stepping { are_below, has_no_repeats, is_table_of, picked }
 import ./core/wp
 

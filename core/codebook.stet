@@ -20,8 +20,6 @@ pub fn Codebook.of(known: [T], take empty: Values) -> Codebook<T, Values> {
 
   var numbering = empty, nans = List<Size>()
   for at, value in known {
-    invariant identical(numbering.values(), known[..at]) and has_no_repeats(known[..at])
-
     if numbering.number_of(value) != at { panic("a model lists each value once") }
     if value != value { nans.push(at) }
   }
@@ -57,14 +55,7 @@ pub fn Codebook.numbers_of(edit self, values: [T]) -> List<Size> {
   }
 
   var numbers = List<Size>()
-  for at, value in values {
-    invariant (old self).values().is_prefix_of(@values()) and has_no_repeats(@values())
-    invariant numbers.size == at and every done in 0..at {
-      if values[done] == values[done] { @values().get(numbers[done]) == values[done] }
-    }
-
-    numbers.push(@number_of(value))
-  }
+  for value in values { numbers.push(@number_of(value)) }
 
   numbers
 }

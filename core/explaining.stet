@@ -6,7 +6,7 @@ import ./changes { Change, Site }
 import ./codebook { Codebook }
 import ./explanation { Diagnosis, Disagreement, Explanation, InvalidTest, Suspect, Symptom }
 import ./faults {
-  Fault, are_runs_of, extend_outputs, fault_acts_as_change, fault_explains_as_change, picks_differ,
+  Fault, are_runs_of, extend_outputs, fault_acts_as_change, fault_explains_as_change,
 }
 import ./follow_up { tell_apart, telling_words }
 import ./machine { AnyWord, Word, start_state }
@@ -144,11 +144,6 @@ fn words_of<Input: Equal + Copy + Owned, Output: Equal + Copy + Owned, Inputs: N
     }
 
     word = inputs.numbers_of(case.inputs)
-    prove every at, input in case.inputs {
-      model.inputs.has(input) == (word[at] < model.inputs.size)
-        and (word[at] >= model.inputs.size or model.inputs.find(input) == word[at])
-    }
-
     prove if are_below(word, model.inputs.size) { word == model.word_for(case.inputs) }
     if word.any(input => input >= model.inputs.size) or model.outputs_for(word) != case.expected {
       fail InvalidTest { test_index }
@@ -172,10 +167,6 @@ fn runs_of<Output: Equal + Owned, Outputs: Numbering<Output> + Owned>(
 
   var runs = List<Run>()
   for at, given in results {
-    invariant (old outputs).values().is_prefix_of(outputs.values())
-      and has_no_repeats(outputs.values())
-    invariant runs.size == at and are_numbered(runs, words, results, outputs.values())
-
     runs.push(Run { inputs: copy words[at][..given.size], outputs: outputs.numbers_of(given) })
   }
 

@@ -67,14 +67,7 @@ proof fn no_fault_is_missed<Input: Owned + Equal, Output: Owned + Equal>(
   }
 
   spec change = Change { site, target: fault.next_state }
-  prove extend_outputs(values, model)
-  prove fault.is_numbered(change, model, values)
-  prove every run in runs { picked(values, run.outputs) == picked(known, run.outputs) }
   fault_explains_as_change(fault, change, model, values, runs, tests, results)
-  prove diagnosis.changes.has(change)
-  prove every at, listed in diagnosis.changes {
-    if listed == change { fault_of(diagnosis.suspects[at]) == fault }
-  }
 }
 
 pub proof fn routes_lead_to_states<Input: Owned + Copy + Equal, Output: Owned + Copy + Equal>(
@@ -138,7 +131,6 @@ pub proof fn follow_up_shows_difference<Input: Owned + Copy + Equal, Output: Own
     spec second = diagnosis.changes[b].on(model.machine)
     prove picked(model.inputs, word.inputs) == inputs
     agree_as_their_changes(model, diagnosis, a, b, word.inputs)
-    prove not first.behaves_like(second)
     prove tell_apart(words, model.machine, diagnosis.changes[a], diagnosis.changes[b])
     prove every at, telling in words {
       first.agrees_on(second, telling)
@@ -182,5 +174,4 @@ proof fn agree_as_their_changes<Input: Owned + Copy + Equal, Output: Owned + Cop
     diagnosis.outputs,
     word,
   )
-  picks_differ(diagnosis.outputs, one.outputs(start_state, word), other.outputs(start_state, word))
 }

@@ -120,7 +120,5 @@ pub fn Explanation.follow_up<Input: Owned + Copy, Output: Owned + Copy>(
     fail FollowUpTooLarge { max_steps }
   }
 
-  more = diagnosis.model.suite_of(words)
-  prove more.tests.map(case => case.inputs.size) == words.map(word => word.size)
-  more
+  diagnosis.model.suite_of(words)
 }

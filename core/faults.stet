@@ -128,26 +128,9 @@ pub proof fn fault_acts_as_change<Input: Owned + Equal, Output: Owned + Equal>(
   if word.size > 0 {
     spec before = word[..word.size - 1]
     spec last = word[word.size - 1]
-    spec state = change.on(model.machine).state_after(start_state, before)
-    spec transition = change.on(model.machine).transition(state, last)
     fault_acts_as_change(fault, change, model, values, before)
     prove inputs[..word.size - 1] == picked(model.inputs, before)
     prove model.inputs.find(model.inputs[last]) == last
-    prove transition.output < values.size
-      and fault.step(model, state, model.inputs[last])
-        == (transition.target, values[transition.output])
-  }
-}
-
-pub proof fn picks_differ<T: Equal>(values: [T], one: [Size], other: [Size]) {
-  require has_no_repeats(values), are_below(one, values.size), are_below(other, values.size)
-
-  claim (picked(values, one) == picked(values, other)) == (one == other)
-
-  if picked(values, one) == picked(values, other) {
-    prove every at in 0..one.size {
-      picked(values, one)[at] == picked(values, other)[at] and one[at] == other[at]
-    }
   }
 }
 
@@ -172,6 +155,5 @@ pub proof fn fault_explains_as_change<Input: Owned + Equal, Output: Owned + Equa
       == (results[at] == fault.outputs(model, tests[at].inputs.first_items(results[at].size)))
   } by {
     fault_acts_as_change(fault, change, model, values, run.inputs)
-    picks_differ(values, run.outputs, change.on(model.machine).outputs(start_state, run.inputs))
   }
 }

@@ -25,9 +25,8 @@ pub fn telling_words(machine: Machine, suspects: [Change], max_steps: Size) -> L
 
   var tree = WordTree.new(max_steps), rivals = suspects.map(change => Rival { change, group: 0 })
   while first_tie(rivals) is some((kept, tied)) {
-    invariant tree.max_steps == max_steps and every rival in rivals { rival.change.is_for(machine) }
-    invariant stand_for(rivals, machine, suspects)
-    invariant are_grouped_by(rivals, machine, tree.words)
+    // No behaviour is lost, and only the words so far have put rivals in different groups.
+    invariant stand_for(rivals, machine, suspects) and are_grouped_by(rivals, machine, tree.words)
 
     (one, other) = (rivals[kept].change, rivals[tied].change)
     spec earlier = rivals
@@ -35,7 +34,6 @@ pub fn telling_words(machine: Machine, suspects: [Change], max_steps: Size) -> L
       spec earlier_words = tree.words
       tree.add_suffix(root, word)
       rivals = split_by(machine, word, rivals)
-      prove every old_word in earlier_words { tree.words.has(old_word) }
       proof split_keeps_grouping(earlier, rivals, machine, earlier_words, tree.words, word)
     } else {
       // They behave alike, so one can stand for the other, and for all that are like the other.
@@ -43,11 +41,6 @@ pub fn telling_words(machine: Machine, suspects: [Change], max_steps: Size) -> L
       rivals.retain(rival => {
         rival.change == one or rival.change.site != other.site or not is_like[rival.change.target]
       })
-
-      prove rivals.has(earlier[kept])
-      prove every rival in earlier {
-        rivals.has(rival) or rival.change.on(machine).behaves_like(other.on(machine))
-      }
 
       prove every suspect in suspects { has_likeness(rivals, machine, suspect) } by {
         likeness_is_kept(earlier, rivals, machine, earlier[kept], other, suspect)
@@ -75,7 +68,6 @@ fn first_tie(rivals: [Rival]) -> (Size, Size)? {
   var firsts = Map<Size, Size>()
   for at, rival in rivals {
     invariant every done in 0..at { firsts.get(rivals[done].group) == done }
-    invariant every _, first in firsts { first < at }
 
     first = firsts.get_or_insert(rival.group, at)
     if first != at { return (first, at) }
@@ -159,15 +151,6 @@ proof fn split_keeps_grouping(
   require more_words.has(word), every earlier in words { more_words.has(earlier) }
 
   claim are_grouped_by(after, machine, more_words)
-
-  prove every a in 0..after.size {
-    every b in 0..after.size {
-      after[a].group == after[b].group
-        or tell_apart(more_words, machine, before[a].change, before[b].change)
-    }
-  } by {
-    cases before[a].group == before[b].group
-  }
 }
 
 proof fn likeness_is_kept(
@@ -185,12 +168,6 @@ proof fn likeness_is_kept(
   }
 
   claim has_likeness(after, machine, suspect)
-
-  prove every rival in before {
-    if suspect.on(machine).behaves_like(rival.change.on(machine)) and not after.has(rival) {
-      suspect.on(machine).behaves_like(kept.change.on(machine))
-    }
-  }
 }
 
 proof fn lone_rivals_are_enough(
@@ -204,19 +181,6 @@ proof fn lone_rivals_are_enough(
   require has_likeness(rivals, machine, one), has_likeness(rivals, machine, other)
 
   claim one.on(machine).behaves_like(other.on(machine)) or tell_apart(words, machine, one, other)
-
-  prove every word in words {
-    every rival in rivals {
-      (if one.on(machine).behaves_like(rival.change.on(machine)) {
-        one.on(machine).agrees_on(rival.change.on(machine), word)
-      })
-        and (if other.on(machine).behaves_like(rival.change.on(machine)) {
-          other.on(machine).agrees_on(rival.change.on(machine), word)
-        })
-    }
-  } by {
-    prove AnyWord { inputs: word }.inputs == word
-  }
 }
 
 proof fn longer_words_tell_apart(
@@ -237,7 +201,6 @@ proof fn longer_words_tell_apart(
       }
     }
   } by {
-    prove long == word + long[word.size..]
     same_outputs_in_parts(
       one.on(machine),
       start_state,

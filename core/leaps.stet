@@ -90,7 +90,6 @@ pub fn leap_through(
         and after_beats(changed, beat, start, left_at_start - left) == state
 
       if leap.size <= left and leap.ends[state] is some(end) {
-        prove leap.is_for(machine, change, beat)
         proof beats_add_up(changed, beat, start, left_at_start - left, leap.size)
         (state, left) = (end, left - leap.size)
       }
@@ -140,8 +139,6 @@ proof fn whole_turns_change_nothing(
   claim after_beats(machine, beat, state, count) == after_beats(machine, beat, state, count % turn)
 
   if count >= turn {
-    beats_add_up(machine, beat, state, turn, count - turn)
     whole_turns_change_nothing(machine, beat, state, turn, count - turn)
-    prove (count - turn) % turn == count % turn
   }
 }

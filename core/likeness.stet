@@ -14,7 +14,6 @@ pub fn telling_word(machine: Machine, one: Change, other: Change) -> Word? {
   partition = checked_partition(both)
   if partition.block_of[start_state] == partition.block_of[other_start] {
     spec blocks = partition.block_of
-    proof halves_are_matched(one.on(machine), other.on(machine), both, blocks)
     proof matched_machines_are_alike(
       one.on(machine),
       blocks[..other_start],
@@ -142,12 +141,6 @@ spec fn are_matched(
         }
       }
     }
-}
-
-proof fn halves_are_matched(one: Machine, other: Machine, both: Machine, blocks: [Size]) {
-  require has_both(both, one, other), are_matched(both, blocks, both, blocks)
-
-  claim are_matched(one, blocks[..one.size()], other, blocks[one.size()..])
 }
 
 proof fn matched_machines_are_alike(

@@ -30,7 +30,6 @@ pub fn first_conflict(runs: [Run]) -> Conflict? {
 
     var node: Size = root
     for step, input in run.inputs {
-      invariant are_first_runs(first_runs, runs, tree.words)
       invariant node < tree.words.size and tree.words[node] == run.inputs[..step]
 
       node = tree.add_input(node, input) catch _ { panic("runs that fit in memory fit the tree") }

@@ -42,7 +42,7 @@ fn survivors(
   var walkers = targets.map(target => Walker { target, state: site.state })
   var step = first_step
   while step < run.inputs.size and not walkers.is_empty() {
-    invariant are_on_course(machine, site, run, step, walkers)
+    // Only a target that gives a wrong output is ever dropped.
     invariant has_all_that_give(machine, site, run, targets, walkers)
 
     // Preparing the leaps takes as long as some dozens of steps for each state.
@@ -74,8 +74,6 @@ fn end_of_beats(run: Run, step: Size) -> Size {
   while end < run.inputs.size
       and run.inputs[end] == run.inputs[step]
       and run.outputs[end] == run.outputs[step] {
-    invariant step < end <= run.inputs.size and repeats_until(run, step, end)
-
     end += 1
   }
 
@@ -104,12 +102,7 @@ fn after_leaping(
   beat = Beat { input: run.inputs[step], output: run.outputs[step] }
   leaps = leaps_for(machine, site, beat, end - step)
   var kept = List<Walker>()
-  for at, walker in walkers {
-    invariant are_on_course(machine, site, run, end, kept)
-    invariant every done in 0..at {
-      is_kept_if_right(machine, site, run, end, walkers[done].target, kept)
-    }
-
+  for walker in walkers {
     change = Change { site, target: walker.target }
     proof beats_follow_the_run(change.on(machine), run, step, end)
     if leap_through(machine, change, beat, leaps, walker.state, end - step) is some(state) {
@@ -136,10 +129,6 @@ fn advance(machine: Machine, site: Site, run: Run, step: Size, edit walkers: Lis
     invariant kept <= at
       and walkers.size == old walkers.size
       and every later in at..walkers.size { walkers[later] == (old walkers)[later] }
-    invariant are_on_course(machine, site, run, step + 1, walkers[..kept])
-    invariant every done in 0..at {
-      is_kept_if_right(machine, site, run, step + 1, (old walkers)[done].target, walkers[..kept])
-    }
 
     walker = walkers[at]
     transition = Change { site, target: walker.target }.step(machine, walker.state, input)

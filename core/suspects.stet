@@ -31,8 +31,6 @@ pub fn find_suspects(machine: Machine, runs: [Run]) -> List<Change> {
   traced = trace_runs(machine, runs)
   var suspects = List<Change>()
   for state, row in traced.visits {
-    invariant are_suspects_until(machine, runs, suspects, state, 0)
-
     for input, visits in row {
       invariant are_suspects_until(machine, runs, suspects, state, input)
 
@@ -98,7 +96,6 @@ fn suspects_at(
     }
   } by {
     visit_shows_the_output(machine, witness, change, step)
-    no_change_is_no_help(machine, change)
   }
 
   targets = survivors(machine, site, new_targets(machine, site), witness, step)
@@ -123,9 +120,6 @@ fn trace_runs(machine: Machine, runs: [Run]) -> Trace {
   var visits = List.filled(machine.size(), List.filled(machine.input_count, Visits()))
   var wrong_runs = List<Size>()
   for at in 0..runs.size {
-    invariant are_all_visits_until(machine, runs, visits, at, 0)
-    invariant are_wrong_runs(machine, runs, wrong_runs, at)
-
     is_right = note_visits(machine, runs, at, edit visits)
     if not is_right { wrong_runs.push(at) }
   }
@@ -173,9 +167,7 @@ fn note_visits(machine: Machine, runs: [Run], at: Size, edit visits: List<List<V
 fn all_states(machine: Machine) -> List<Size> {
   claim every state: Size { result.has(state) == (state < machine.size()) }
 
-  states = List.filled_by(machine.size(), state => Size(state))
-  prove every state in 0..machine.size() { states[state] == state }
-  states
+  List.filled_by(machine.size(), state => Size(state))
 }
 
 // Leaves out a target that would change nothing, since only a wrong output could rule it out, and
@@ -277,7 +269,7 @@ fn contradiction(
     if is_worth_comparing(machine, steps)
         and uncompared.take() is some(suspect)
         and telling_word(machine, suspect, change) is none {
-      proof like_machines_give_alike(suspect.on(machine), change.on(machine), runs)
+      // It behaves like a suspect, so it gives the remaining runs too.
       break
     }
   }
@@ -306,7 +298,6 @@ fn gives_rest(machine: Machine, change: Change, run: Run, first_step: Size) -> B
   for step in first_step..run.inputs.size {
     invariant state == state_at(changed, run, step) and is_right_until(changed, run, step)
 
-    proof given_is_right_throughout(changed, run, step + 1)
     transition = change.step(machine, state, run.inputs[step])
     if transition.output != run.outputs[step] { return false }
     state = transition.target

@@ -178,11 +178,7 @@ proof fn right_until_is_a_prefix(machine: Machine, run: Run, step: Int) {
   claim is_right_until(machine, run, step)
     == (machine.outputs(start_state, run.inputs[..step]) == run.outputs[..step])
 
-  if step > 0 {
-    right_until_is_a_prefix(machine, run, step - 1)
-    prove run.inputs[..step][..step - 1] == run.inputs[..step - 1]
-    prove run.outputs[..step] == run.outputs[..step - 1] + [run.outputs[step - 1]]
-  }
+  if step > 0 { right_until_is_a_prefix(machine, run, step - 1) }
 }
 
 proof fn given_is_right_to_the_end(machine: Machine, run: Run) {
@@ -206,18 +202,6 @@ proof fn given_is_right_throughout(machine: Machine, run: Run, step: Int) {
   claim if run.is_given_by(machine) { is_right_until(machine, run, step) }
 
   given_is_right_to_the_end(machine, run)
-  if not is_right_until(machine, run, step) {
-    wrong_stays_wrong(machine, run, step, run.inputs.size)
-  }
-}
-
-proof fn no_change_is_no_help(machine: Machine, change: Change) {
-  require change.is_for(machine)
-
-  claim if machine.rows[change.site.state][change.site.input]
-      == Transition { target: change.target, output: change.site.output } {
-    change.on(machine) == machine
-  }
 }
 
 proof fn no_visit_once_wrong(
@@ -236,7 +220,6 @@ proof fn no_visit_once_wrong(
 
   if end > step {
     no_visit_once_wrong(machine, run, state, input, step, end - 1)
-    wrong_stays_wrong(machine, run, step, end - 1)
   }
 }
 
@@ -262,8 +245,6 @@ proof fn like_machines_give_alike(one: Machine, other: Machine, runs: [Run]) {
   require one.behaves_like(other)
 
   claim every run in runs { run.is_given_by(one) == run.is_given_by(other) }
-
-  prove every run in runs { one.agrees_on(other, AnyWord { inputs: run.inputs }.inputs) }
 }
 
 // A change can only explain the runs if every wrong one takes it.
@@ -279,7 +260,6 @@ proof fn only_visitors_differ(machine: Machine, runs: [Run], visits: Visits, cha
     visits.has(at) or run.is_given_by(change.on(machine)) == run.is_given_by(machine)
   } by {
     same_until_visited(machine, run, change, run.inputs.size)
-    given_is_right_to_the_end(machine, run)
     given_is_right_to_the_end(change.on(machine), run)
   }
 }

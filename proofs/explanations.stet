@@ -10,8 +10,6 @@ proof fn same_start_same_outputs(behaviour: Behaviour, start: [Int], inputs: [In
 
   if inputs.size > start.size {
     same_start_same_outputs(behaviour, start, inputs[..inputs.size - 1])
-  } else {
-    prove start == inputs
   }
 }
 
@@ -32,12 +30,5 @@ proof fn made_model_is_well_numbered(model: Model<Int, Int>, behaviour: Behaviou
     }
   } by {
     answers_as_written(model, behaviour, word.inputs + [input])
-    output_at(machine, start_state, word.inputs + [input], word.inputs.size)
-  }
-
-  prove every state, row in machine.rows {
-    every input in 0..row.size {
-      machine.can_reach(state) and machine.transition(state, input).output < model.outputs.size
-    }
   }
 }
