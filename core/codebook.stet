@@ -12,6 +12,12 @@ pub type Codebook<T: Equal + Owned, Values: Numbering<T> + Owned> {
 // The values so far, each at its number.
 pub spec fn Codebook.values(self) -> [T] { @numbering.values() }
 
+// Whether it's an earlier one with new values added, or none.
+pub spec fn Codebook.grew_from(self, earlier: Codebook<T, Values>) -> Bool {
+  earlier.values().is_prefix_of(@values())
+    and (has_no_repeats(@values()) or not has_no_repeats(earlier.values()))
+}
+
 // Takes an empty numbering, and numbers each of the model's values by its position.
 pub fn Codebook.of(known: [T], take empty: Values) -> Codebook<T, Values> {
   proved require empty.values().size == 0
@@ -30,8 +36,7 @@ pub fn Codebook.of(known: [T], take empty: Values) -> Codebook<T, Values> {
 
 // A value that the model doesn't have gets a number beyond the model's.
 fn Codebook.number_of(edit self, value: T) -> Size {
-  claim (old self).values().is_prefix_of(@values())
-  claim if has_no_repeats((old self).values()) { has_no_repeats(@values()) }
+  claim @grew_from(old self)
   claim if value == value { @values().get(result) == value }
 
   if value == value { return @numbering.number_of(value) }
@@ -47,9 +52,7 @@ pub fn Codebook.numbered(self, number: Size) -> T {
 }
 
 pub fn Codebook.numbers_of(edit self, values: [T]) -> List<Size> {
-  proved require has_no_repeats(@values())
-
-  claim (old self).values().is_prefix_of(@values()) and has_no_repeats(@values())
+  claim @grew_from(old self)
   claim result.size == values.size and every at, value in values {
     if value == value { @values().get(result[at]) == value }
   }

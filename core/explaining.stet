@@ -82,10 +82,14 @@ fn diagnose<Input: Equal + Copy + Owned, Output: Equal + Copy + Owned, Outputs: 
   outputs: Codebook<Output, Outputs>,
   unfinished_count: Size,
 ) -> Diagnosis<Input, Output> {
-  proved require extend_outputs(outputs.values(), model)
+  // This isn't so of a NaN. As a `proved require`, it would fail the proofs of any user with
+  // floats.
+  spec is_numbered = extend_outputs(outputs.values(), model)
     and are_runs_of(runs, model, outputs.values(), tests, results)
 
-  claim is_about(result, model) and has_exact_suspects(result, model, tests, results)
+  claim if is_numbered {
+    is_about(result, model) and has_exact_suspects(result, model, tests, results)
+  }
 
   names = StateNames.of(model.machine, model.inputs)
   symptoms = group_by_slip(model.machine, runs).map(group => Symptom {
@@ -115,7 +119,10 @@ fn diagnose<Input: Equal + Copy + Owned, Output: Equal + Copy + Owned, Outputs: 
     proof_only(outputs.values()),
   )
 
-  proof changes_make_exact_suspects(diagnosis, model, runs, tests, results)
+  prove if is_numbered { has_exact_suspects(diagnosis, model, tests, results) } by {
+    changes_make_exact_suspects(diagnosis, model, runs, tests, results)
+  }
+
   diagnosis
 }
 
@@ -160,9 +167,7 @@ fn runs_of<Output: Equal + Owned, Outputs: Numbering<Output> + Owned>(
   results: [List<Output>],
   edit outputs: Codebook<Output, Outputs>,
 ) -> List<Run> {
-  proved require has_no_repeats(outputs.values())
-
-  claim (old outputs).values().is_prefix_of(outputs.values()) and has_no_repeats(outputs.values())
+  claim outputs.grew_from(old outputs)
   claim result.size == results.size and are_numbered(result, words, results, outputs.values())
 
   var runs = List<Run>()

@@ -2,7 +2,7 @@
 // means the same. Nothing here is compiled.
 
 import ./changes { Change }
-import ./machine { Word, start_state }
+import ./machine { start_state }
 import ./runs { Run }
 import ./stepping { are_below, has_no_repeats, picked }
 import ./suite { Test }

@@ -3,7 +3,7 @@
 import ./changes { Change }
 import ./covering { covers_all }
 import ./likeness { like_targets, telling_word }
-import ./machine { AnyWord, Machine, Word, same_outputs_in_parts, start_state }
+import ./machine { Machine, Word, same_outputs_in_parts, start_state }
 import ./word_tree { Full, WordTree, root }
 
 // Suspects share a group until some word gets different outputs from them.

@@ -9,7 +9,7 @@ part survivors, suspects_terms
 import ./changes { Change, Site }
 import ./leaps { Beat, after_beats, leap_through, leaps_for }
 import ./likeness { like_targets, telling_word }
-import ./machine { AnyWord, Machine, Transition, start_state }
+import ./machine { Machine, Transition, start_state }
 import ./runs { Run }
 
 // The runs that take a transition by their first wrong output, and the step at which each first
