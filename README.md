@@ -130,7 +130,7 @@ proved.stet states these on the calls that you make, from your step function to 
 It states these of explanations:
 - The suspects are exactly the one-transition changes to the minimised model that give all your outputs, and their routes lead to their states.
 - You're told `passed` just when `first_mismatch` finds nothing, and never `unrepeatable` for a deterministic implementation that's reset. Unless a result is surplus, a wrong output makes the run `faulty` or `unrepeatable`.
-- A suite is refused just when the model wouldn't pass one of its tests, so never for tests that it wrote.
+- Explaining is refused just when the model wouldn't pass one of the tests, so never for tests that it wrote.
 - If you get a follow-up, it has at most `max_steps` steps, and any two suspects that behave differently give different outputs on one of its tests.
 
 These are proved too:

@@ -13,7 +13,7 @@ I added the package to an empty program, and ran the README's example. I tried o
 - The claim that no suite is wrongly refused takes each state's word from the code. That those are the shortest is now tested, but not proved.
 
 ### Named gaps, for the owner to decide
-NOTES.md has these as open questions.
+The owner has since settled these as the package behaves, and README.md gives the limits.
 - **States that are `==` but act differently get a wrong suite, with no warning.** A Map is the likeliest case, and README.md now names it. Model a cache of two keys as a Map that drops its oldest entry, with the inputs 1, 2 and 3 and one extra state. The model's own step function then fails: `test 16, after [2, 1, 3, 2]: expected true, but got false`.
 - **Inputs that are `==` count as one.** Given `[0.0, -0.0]`, no test sends -0.0, so a fault that only it shows is missed.
 - **A model with one input takes time that grows with the square of its states,** though its suite is one short test. A clock of 32,768 ticks took 32 s, and one of 86,400 had no answer after 400 s.
