@@ -1,17 +1,19 @@
 # Notes
 
 ## Open questions
-None.
+- Should a NaN input in a passed test count as the model's one NaN input? For now it does, as it does when explaining, or else those tests could never be skipped. But no two such inputs can be compared. So if `speed(NaN)` is replaced by `heat(NaN)` and the outputs stay the same, tests of the new input are skipped though they were never run.
 
 ## Rules that must always hold
 1. An implementation that behaves like my model passes every test.
-2. One that behaves differently fails at least one test, if it has no more states than the minimised model plus my allowance.
+2. One that behaves differently fails at least one test, if it has no more states than the minimised model plus my allowance. If I handed over tests that it had passed, it fails one of those that remain.
 3. The minimised model behaves just like the one that I wrote, and no two of its states behave alike.
-4. I get a complete suite within my size limit, or a refusal. I never get part of a suite, and a suite that fits is never refused.
+4. I get a complete suite within my size limit, or a refusal. I never get part of a suite, and a suite that fits is never refused. If I hand over passed tests, only those are left out, and the limit counts just the rest.
 5. My results pass only if they are exactly the expected ones. Otherwise I'm told the first place where they differ.
 6. An explanation's suspects are exactly the one-transition changes that give all my outputs.
 7. I'm told "passed" just when there's no mismatch, and never "unrepeatable" for a deterministic implementation that's reset.
 8. Any two suspects that behave differently give different outputs on some follow-up test.
+9. When I hand over passed tests, every test that I get is one of the usual suite's, in the same order.
+10. The order of my passed tests, and any repeats among them, make no difference.
 
 ## Other rules
 - The same model, inputs and allowance always give the same suite, in the same order. So results can be brought back to a suite that's generated again.
@@ -26,3 +28,6 @@ None.
 - In a suite that's explained, an input that doesn't equal itself stands for the model's one such input. If the model has several, there's no telling which is meant, so that test is refused.
 - A report lists the first 20 symptoms and the first 20 suspects, and says how many more there are.
 - An explanation that isn't faulty has no follow-up tests.
+- A passed test only counts as far as it expects what the model now gives. So a test whose outputs were changed by a correction comes back, though its inputs have been run before.
+- A passed test with too few or too many expected outputs counts as far as it has both an input and an output. No passed test is refused, even if two contradict each other.
+- In a passed test, an input that doesn't equal itself stands for the model's one such input. If the model has several, the tests that use them always come back.
