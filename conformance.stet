@@ -8,6 +8,7 @@ import ./core/fewest { earlier_sources_lead_to, has_earlier_source }
 import ./core/machine { Machine, Transition, Word, start_state }
 import ./core/minimise { minimise }
 import ./core/numbering { Numbering }
+import ./core/skipping { remaining_tests }
 import ./core/state_names
 import ./core/stepping { are_below, are_rows_of, has_no_repeats, is_row_of, is_table_of, picked }
 import ./core/suite
@@ -298,6 +299,30 @@ pub fn Model.suite<Input: Owned + Copy, Output: Owned + Copy>(
   }
 
   @suite_of(words)
+}
+
+// The same as `suite`, less each test that the implementation has already passed, on its own or as
+// the start of a longer one. `max_steps` only counts the tests that remain.
+//
+// The passed tests can come from anywhere, in any order. Each counts for as long as it has this
+// model's inputs and expects this model's outputs.
+pub fn Model.remaining_suite<Input: Key + Copy + Owned, Output: Equal + Copy + Owned>(
+  self,
+  extra_states: Size,
+  max_steps: Size,
+  passed: [Test<Input, Output>],
+) -> Suite<Input, Output> fails SuiteTooLarge {
+  remaining_tests(self, extra_states, max_steps, passed, Set<Input>())
+}
+
+// The same as `remaining_suite`, for inputs that have `==` but can't be hashed.
+pub fn Model.remaining_suite_by_equality<Input: Equal + Copy + Owned, Output: Equal + Copy + Owned>(
+  self,
+  extra_states: Size,
+  max_steps: Size,
+  passed: [Test<Input, Output>],
+) -> Suite<Input, Output> fails SuiteTooLarge {
+  remaining_tests(self, extra_states, max_steps, passed, List<Input>())
 }
 
 // Takes the outputs that an implementation gave for each test, in the suite's order, and says what

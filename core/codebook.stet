@@ -45,6 +45,11 @@ fn Codebook.number_of(edit self, value: T) -> Size {
   number
 }
 
+// Returns none for a value that has no number, and doesn't give it one.
+pub fn Codebook.known_number(self, value: T) -> Size? {
+  if value == value { @numbering.known_number(value) } else { @nan_number }
+}
+
 pub fn Codebook.numbered(self, number: Size) -> T {
   claim number < @values().size and identical(result, @values()[number])
 

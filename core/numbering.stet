@@ -14,6 +14,14 @@ pub trait Numbering<T: Equal> {
         and not (old self).values().has(value)
     }
 
+  // Returns the value's number, if it has been seen.
+  known_number(self, value: T) -> Size?
+    claim if result is some(number) {
+      @values().get(number) == value
+    } else {
+      not @values().has(value)
+    }
+
   numbered(self, number: Size) -> T
     claim number < @values().size and identical(result, @values()[number])
 
@@ -31,6 +39,7 @@ pub Set<T: Key + Copy + Owned> is Numbering<T> {
     @size - 1
   }
 
+  fn known_number(self, value: T) -> Size? { @position(value) }
   fn numbered(self, number: Size) -> T { @key_at(number) }
   fn seen_count(self) -> Size { @size }
 }
@@ -45,6 +54,7 @@ pub List<T: Equal + Copy + Owned> is Numbering<T> {
     @size - 1
   }
 
+  fn known_number(self, value: T) -> Size? { @find(value) }
   fn numbered(self, number: Size) -> T { self[number] }
   fn seen_count(self) -> Size { @size }
 }

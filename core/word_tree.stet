@@ -140,6 +140,16 @@ pub fn WordTree.leaf_count(self) -> Size {
   @nodes.count(node => node.is_leaf)
 }
 
+// The steps that it takes to run all of its words.
+pub fn WordTree.step_count(self) -> Size { @steps }
+
+// Whether the word is one that was added, or the start of one.
+pub fn WordTree.has(self, word: [Size]) -> Bool {
+  var node: Size = root
+  for input in word { node = @children.get((node, input)) else return false }
+  true
+}
+
 // Returns the node for a node's word and one more input, adding it if it's new.
 pub fn WordTree.add_input(edit self, parent: Size, input: Size) -> Size fails Full {
   require parent < @nodes.size
