@@ -315,7 +315,8 @@ pub fn Model.remaining_suite<Input: Key + Copy + Owned, Output: Equal + Copy + O
   remaining_tests(self, extra_states, max_steps, passed, Set<Input>())
 }
 
-// The same as `remaining_suite`, for inputs that have `==` but can't be hashed.
+// The same as `remaining_suite`, for inputs that have `==` but can't be hashed. It may compare an
+// input with each of the model's, so it suits some thousands of them.
 pub fn Model.remaining_suite_by_equality<Input: Equal + Copy + Owned, Output: Equal + Copy + Owned>(
   self,
   extra_states: Size,

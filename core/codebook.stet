@@ -46,8 +46,8 @@ fn Codebook.number_of(edit self, value: T) -> Size {
 }
 
 // Returns none for a value that has no number, and doesn't give it one.
-pub fn Codebook.known_number(self, value: T) -> Size? {
-  if value == value { @numbering.known_number(value) } else { @nan_number }
+pub fn Codebook.known_number(self, value: T, guess: Size) -> Size? {
+  if value == value { @numbering.known_number(value, guess) } else { @nan_number }
 }
 
 pub fn Codebook.numbered(self, number: Size) -> T {

@@ -14,8 +14,9 @@ pub trait Numbering<T: Equal> {
         and not (old self).values().has(value)
     }
 
-  // Returns the value's number, if it has been seen.
-  known_number(self, value: T) -> Size?
+  // Returns the value's number, if it has been seen. That may be quicker if it's `guess`, or the
+  // one after.
+  known_number(self, value: T, guess: Size) -> Size?
     claim if result is some(number) {
       @values().get(number) == value
     } else {
@@ -39,7 +40,7 @@ pub Set<T: Key + Copy + Owned> is Numbering<T> {
     @size - 1
   }
 
-  fn known_number(self, value: T) -> Size? { @position(value) }
+  fn known_number(self, value: T, _guess: Size) -> Size? { @position(value) }
   fn numbered(self, number: Size) -> T { @key_at(number) }
   fn seen_count(self) -> Size { @size }
 }
@@ -54,7 +55,14 @@ pub List<T: Equal + Copy + Owned> is Numbering<T> {
     @size - 1
   }
 
-  fn known_number(self, value: T) -> Size? { @find(value) }
+  fn known_number(self, value: T, guess: Size) -> Size? {
+    for number in guess..min(guess + 2, @size) {
+      if self[number] == value { return number }
+    }
+
+    @find(value)
+  }
+
   fn numbered(self, number: Size) -> T { self[number] }
   fn seen_count(self) -> Size { @size }
 }

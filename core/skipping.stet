@@ -19,7 +19,9 @@ pub fn remaining_tests<Input: Equal + Copy + Owned, Output: Equal + Copy + Owned
   proved require no_inputs.values().size == 0
 
   inputs = Codebook<Input, Inputs>.of(model.inputs, no_inputs)
-  starts = passed.map(case => agreed_start(model, inputs, case))
+  var starts = List<Word>(), guesses = List<Size>()
+  for case in passed { starts.push(agreed_start(model, inputs, case, edit guesses)) }
+
   words = remaining_words(model.machine, extra_states, max_steps, starts) catch _ {
     fail SuiteTooLarge { extra_states, max_steps }
   }
@@ -29,14 +31,20 @@ pub fn remaining_tests<Input: Equal + Copy + Owned, Output: Equal + Copy + Owned
 
 // Returns a test's inputs as numbers, up to the first that the model lacks or has another output
 // for. Passing the test says nothing about the model from there on.
+//
+// `guesses` has the input that was last seen at each step. The next test usually has that one or
+// the one after, which saves searching among inputs that can't be hashed.
 fn agreed_start<Input: Equal + Copy + Owned, Output: Equal + Copy + Owned, Inputs: Numbering<Input> + Owned>(
   model: Model<Input, Output>,
   inputs: Codebook<Input, Inputs>,
   case: Test<Input, Output>,
+  edit guesses: List<Size>,
 ) -> Word {
+  guesses.grow_to(case.inputs.size, 0)
   var word = Word(), state: Size = start_state
   for at, input in case.inputs {
-    number = inputs.known_number(input) else break
+    number = inputs.known_number(input, guesses[at]) else break
+    guesses[at] = number
     expected = case.expected.get(at) else break
     transition = model.machine.rows[state][number]
     if model.outputs[transition.output] != expected { break }
