@@ -125,7 +125,7 @@ proved.stet states these on the calls that you make, from your step function to 
 - `run` gives your step function's outputs, or none just when an input isn't one of yours.
 - Nothing that behaves like your model has fewer states than `state_count()`.
 - Exploring a model that has no NaN is never refused, unless you gave a limit on states.
-- A suite has at most `max_steps` steps. If some limit gets you a suite, no limit that it fits is refused.
+- A suite has at most `max_steps` steps. If some limit gets you a suite, no limit that it fits is refused, and they all give that very suite.
 
 It states these of explanations:
 - The suspects are exactly the one-transition changes to the minimised model that give all your outputs, and their routes lead to their states.
@@ -147,7 +147,6 @@ These are proved too:
 
 **Only tested,** on generated machines of up to 80 states and 8 inputs, and a few with thousands of states or more:
 - Exploring and generating end, and don't panic.
-- Every limit that's large enough gives the very same suite.
 - A suite or a refusal takes time in proportion to the limit, for locks, buttons and grids.
 
 Smaller generated machines, or examples, test the rest: that no test is a prefix of another, that each state's word and W's words are as short as they can be, that `max_states` is exact, that an input that's listed twice counts once, what happens to a NaN, `step_count`, and the messages.

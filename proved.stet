@@ -191,6 +191,24 @@ pub proof fn suite_that_fits_is_not_refused(
   }
 }
 
+// Every limit that's large enough gives the very same suite.
+pub proof fn limit_does_not_change_suite(
+  model: Model<Int, Int>,
+  extra_states: Size,
+  max_steps: Size,
+  other_limit: Size,
+) {
+  claim if model.suite(extra_states, max_steps) returns suite
+      and model.suite(extra_states, other_limit) returns other {
+    suite == other
+  }
+
+  if wp.generate(model.machine, extra_states, max_steps) returns words
+      and wp.generate(model.machine, extra_states, other_limit) returns others {
+    wp.only_one_usual(words, others, model.machine, extra_states)
+  }
+}
+
 // Every test expects just what my step function gives for its inputs, which are all among mine.
 pub proof fn tests_expect_what_was_written(written: Written, extra_states: Size, max_steps: Size) {
   claim if written.model() returns model and model.suite(extra_states, max_steps) returns suite {

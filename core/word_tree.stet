@@ -3,6 +3,9 @@
 
 import ./covering { are_apart, covers, covers_all, is_tree, no_fewer_steps, step_count }
 import ./machine { Word }
+import ./word_order {
+  is_extended, longest_among, with_graft, with_suffix, with_suffixes, with_word,
+}
 
 // A node stands for its parent's word and one more input. The root is the empty word.
 data Node { parent: Size, input: Size, word_size: Size, is_leaf: Bool = true }
@@ -109,6 +112,8 @@ pub fn WordTree.of(words: [Word], max_steps: Size) -> WordTree fails Full {
     (every word in words { result.words.has(word) }) and covers_all(words, result.words)
   }
 
+  claim if succeeds { result.words == with_suffixes([[]], [], words, words.size) }
+
   claim every tests: List<Word> {
     if covers_all(tests, words) and step_count(tests) <= max_steps { succeeds }
   }
@@ -117,6 +122,7 @@ pub fn WordTree.of(words: [Word], max_steps: Size) -> WordTree fails Full {
   for at, word in words {
     invariant tree.max_steps == max_steps and covers_all(words, tree.words)
     invariant every done in 0..at { tree.words.has(words[done]) }
+    invariant tree.words == with_suffixes([[]], [], words, at)
 
     tree.add_suffix(root, word)
   }
@@ -162,6 +168,10 @@ pub fn WordTree.add_input(edit self, parent: Size, input: Size) -> Size fails Fu
       and @parent_of(result) == parent
   }
 
+  claim if succeeds {
+    @words == with_word(old @words, old @words[parent] + [input])
+  }
+
   claim every tests: List<Word> {
     if (old self).fits_in(tests) and covers(tests, old @words[parent] + [input]) {
       succeeds and @fits_in(tests)
@@ -199,6 +209,7 @@ pub fn WordTree.add_suffix(edit self, node: Size, suffix: [Size]) fails Full {
 
   claim @grew_from(old self)
   claim if succeeds { @words.has(old @words[node] + suffix) }
+  claim if succeeds { @words == with_suffix(old @words, old @words[node], suffix) }
   claim every added in old @words.size..@words.size {
     @words[added].is_prefix_of(old @words[node] + suffix)
   }
@@ -212,6 +223,7 @@ pub fn WordTree.add_suffix(edit self, node: Size, suffix: [Size]) fails Full {
   var last = node
   for at, input in suffix {
     invariant last < @words.size and @words[last] == old @words[node] + suffix[..at]
+    invariant @words == with_suffix(old @words, old @words[node], suffix[..at])
     invariant every added in old @words.size..@words.size {
       @words[added].is_prefix_of(old @words[node] + suffix)
     }
@@ -235,6 +247,10 @@ pub fn WordTree.graft(edit self, node: Size, suffixes: WordTree) fails Full {
     every suffix in suffixes.words { @words.has(old @words[node] + suffix) }
   }
 
+  claim if succeeds {
+    @words == with_graft(old @words, old @words[node], suffixes.words, suffixes.words.size)
+  }
+
   claim every tests: List<Word> {
     if (old self).fits_in(tests)
         and every suffix in suffixes.words { covers(tests, old @words[node] + suffix) } {
@@ -248,6 +264,7 @@ pub fn WordTree.graft(edit self, node: Size, suffixes: WordTree) fails Full {
       copies[done] < @words.size and @words[copies[done]] == old @words[node] + suffixes.words[done]
     }
 
+    invariant @words == with_graft(old @words, old @words[node], suffixes.words, at)
     invariant every tests: List<Word> {
       if (old self).fits_in(tests)
           and every suffix in suffixes.words { covers(tests, old @words[node] + suffix) } {
@@ -264,18 +281,19 @@ pub fn WordTree.graft(edit self, node: Size, suffixes: WordTree) fails Full {
 // Returns the leaves' words. The empty word is left out, since it would test nothing.
 pub fn WordTree.longest_words(self) -> List<Word> {
   claim result.sum(word => word.size) <= @max_steps
-  claim are_apart(result)
+  claim are_apart(result) and result == longest_among(@words, @words.size)
   claim every word in @words {
     word.size == 0 or any longest in result { word.is_prefix_of(longest) }
   }
 
   var words = List<Word>()
   for node in 1..@nodes.size {
-    invariant words == @leaves(node, root)
+    invariant words == @leaves(node, root) and words == longest_among(@words, node)
     invariant every done in 1..node {
       if @nodes[done].is_leaf { words.has(@words[done]) }
     }
 
+    prove @nodes[node].is_leaf != is_extended(@words, node)
     if @nodes[node].is_leaf { words.push(@spell(node)) }
   }
 

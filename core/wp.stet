@@ -5,7 +5,7 @@
 // `extra_states + 1` further inputs. Those that use all of the further inputs are outer probes, and
 // only have to confirm their own state. The rest are inner probes, and get all of W.
 
-part wp_bounds, wp_definition, wp_theorem
+part wp_bounds, wp_definition, wp_order, wp_theorem
 
 import ./covering {
   are_apart, covered_word_takes_its_steps, covers, covers_all, each_takes_its_share,
@@ -15,6 +15,7 @@ import ./covering {
 import ./identifiers { Identifiers, identify, only_one_choice }
 import ./machine { AnyWord, Machine, Word, runs_in_two_parts, same_outputs_in_parts, start_state }
 import ./routes { Routes, lead_apart }
+import ./word_order { longest_among, with_graft, with_suffixes }
 import ./word_tree { Full, WordTree, root }
 
 // The probes are the first nodes of the tree, so a probe's position in its list is also its node.
@@ -39,6 +40,8 @@ pub fn generate(machine: Machine, extra_states: Size, max_steps: Size) -> List<W
   claim if succeeds {
     is_wp_suite(result, machine, extra_states) and are_apart(result)
   }
+
+  claim if succeeds { are_usual(result, machine, extra_states) }
 
   // It doesn't refuse if there's any way to run the Wp method's words within the limit.
   claim every rival: List<Word> {
@@ -81,6 +84,9 @@ pub fn generate(machine: Machine, extra_states: Size, max_steps: Size) -> List<W
   spec plan = Plan { model: machine, extra_states, probes, identifiers, words: tree.words }
   proof longest_words_suffice(plan, tests)
   proof plan_has_every_word(plan, routes.words, tests)
+  spec growth = Growth { probes, words: probe_words }
+  prove first_growth(routes).ends_as(growth, machine, extra_states)
+  prove tests == growth.tests(identifiers, extra_states)
   tests
 }
 
@@ -107,6 +113,7 @@ fn reach_states(machine: Machine, routes: Routes, edit tree: WordTree) -> List<P
   claim tree.max_steps == old tree.max_steps
   claim if succeeds {
     tree.words == routes.words
+      and result == first_growth(routes).probes
       and result.size == machine.size()
       and lead_to_their_states(machine, result, tree.words)
       and begin_with_each_state(machine, result)
@@ -135,6 +142,7 @@ fn extend_probes(
   edit tree: WordTree,
 ) fails Full {
   spec method = Method { model: machine, extra_states, starts: old tree.words }
+  spec first = Growth { probes: old probes, words: old tree.words }
 
   proved require probes.size == tree.words.size == machine.size()
   proved require lead_to_their_states(machine, probes, tree.words)
@@ -148,6 +156,10 @@ fn extend_probes(
       and method.has_probes(probes, tree.words)
   }
 
+  claim if succeeds {
+    first.ends_as(Growth { probes, words: tree.words }, machine, extra_states)
+  }
+
   claim every tests: List<Word> {
     if (old tree).fits_in(tests) and method.is_probed_by(tests) { succeeds and tree.fits_in(tests) }
   }
@@ -157,7 +169,10 @@ fn extend_probes(
     // Each inner probe before this one has been followed by every input.
     invariant are_extended(machine, extra_states, probes, tree.words, node)
       and rise_by_one(probes, tree)
+    invariant Growth { probes, words: tree.words }
+      == first.after_probes(machine, extra_states, node)
 
+    spec before = Growth { probes, words: tree.words }
     probe = probes[node]
     if probe.further <= extra_states {
       for input in 0..machine.input_count {
@@ -171,6 +186,9 @@ fn extend_probes(
         invariant probes[node] == probe
           and every done in 0..input { has_child(probes, tree.words, node, done) }
         invariant method.has_probes(probes, tree.words)
+        invariant tree.words[node] == before.words[node]
+        invariant Growth { probes, words: tree.words }
+          == before.after_inputs(machine, probe, before.words[node], input)
 
         proof longer_probe_is_run(method, tree.words[node], probe.further, input)
         is_new = tree.add_input(node, input) == probes.size
@@ -209,11 +227,17 @@ fn trial_failure(
 
 fn check_states(probes: [Probe], identifiers: Identifiers, extra_states: Size, edit tree: WordTree)
     fails Full {
+  spec growth = Growth { probes, words: old tree.words }
+
   proved require 0 < probes.size <= tree.words.size and probes[root].further == 0
 
   claim tree.grew_from(old tree)
   claim if succeeds {
     are_checked(identifiers, extra_states, probes, tree.words, probes.size)
+  }
+
+  claim if succeeds {
+    tree.words == growth.checked(identifiers, extra_states, probes.size)
   }
 
   claim every tests: List<Word> {
@@ -234,6 +258,7 @@ fn check_states(probes: [Probe], identifiers: Identifiers, extra_states: Size, e
 
     invariant tree.grew_from(old tree)
       and are_checked(identifiers, extra_states, probes, tree.words, node)
+    invariant tree.words == growth.checked(identifiers, extra_states, node)
 
     spec before = tree
     if probe.further <= extra_states {
@@ -247,11 +272,17 @@ fn check_states(probes: [Probe], identifiers: Identifiers, extra_states: Size, e
 }
 
 fn add_prefixes(identifiers: Identifiers, state: Size, node: Size, edit tree: WordTree) fails Full {
+  spec own = identifiers.spelled(state)
+
   proved require node < tree.words.size
 
   claim tree.grew_from(old tree)
   claim if succeeds {
     every suffix in identifiers.spelled(state) { tree.words.has(tree.words[node] + suffix) }
+  }
+
+  claim if succeeds {
+    tree.words == with_suffixes(old tree.words, old tree.words[node], own, own.size)
   }
 
   claim every tests: List<Word> {
@@ -270,6 +301,7 @@ fn add_prefixes(identifiers: Identifiers, state: Size, node: Size, edit tree: Wo
     }
 
     invariant tree.grew_from(old tree)
+    invariant tree.words == with_suffixes(old tree.words, old tree.words[node], own, at)
     invariant every done in 0..at {
       tree.words.has(tree.words[node] + identifiers.spelled(state)[done])
     }
