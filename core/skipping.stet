@@ -1,8 +1,12 @@
 // Leaves out of a suite the tests that an implementation has already passed.
 
+part skipping_terms
+
 import ./codebook { Codebook }
-import ./machine { Machine, Word, start_state }
+import ./covering { are_apart, covers, covers_all, no_fewer_steps, step_count }
+import ./machine { AnyWord, Machine, Word, runs_in_two_parts, start_state }
 import ./numbering { Numbering }
+import ./stepping { has_no_repeats }
 import ./suite { Suite, Test }
 import ./word_tree { Full, WordTree }
 import ./wp
@@ -18,9 +22,41 @@ pub fn remaining_tests<Input: Equal + Copy + Owned, Output: Equal + Copy + Owned
 ) -> Suite<Input, Output> fails SuiteTooLarge {
   proved require no_inputs.values().size == 0
 
+  claim if succeeds {
+    any usual: List<Word> { is_whole_suite(usual, model.machine, extra_states) }
+  }
+
+  claim every usual: List<Word> {
+    if is_whole_suite(usual, model.machine, extra_states) {
+      left = unpassed(model, usual, passed)
+      succeeds == (step_count(left) <= max_steps)
+        and if succeeds { are_tests_of(model, result.tests, left) }
+    }
+  }
+
   inputs = Codebook<Input, Inputs>.of(model.inputs, no_inputs)
   var starts = List<Word>(), guesses = List<Size>()
-  for case in passed { starts.push(agreed_start(model, inputs, case, edit guesses)) }
+  for done, case in passed {
+    invariant starts.size == done
+      and every at, start in starts { is_agreed_start(model, passed[at], start) }
+
+    starts.push(agreed_start(model, inputs, case, edit guesses))
+  }
+
+  prove every usual: List<Word> {
+    if is_whole_suite(usual, model.machine, extra_states) {
+      uncovered(usual, starts) == unpassed(model, usual, passed)
+    }
+  } by {
+    prove every word in usual {
+      covers(starts, word) == passed.any(case => begins_with(model, case, word))
+    } by {
+      spec any_word = AnyWord { inputs: word }
+      prove every at, start in starts {
+        begins_with(model, passed[at], any_word.inputs) == any_word.inputs.is_prefix_of(start)
+      }
+    }
+  }
 
   words = remaining_words(model.machine, extra_states, max_steps, starts) catch _ {
     fail SuiteTooLarge { extra_states, max_steps }
@@ -40,9 +76,16 @@ fn agreed_start<Input: Equal + Copy + Owned, Output: Equal + Copy + Owned, Input
   case: Test<Input, Output>,
   edit guesses: List<Size>,
 ) -> Word {
+  spec is_numbered = identical(inputs.values(), model.inputs) and has_no_repeats(model.inputs)
+
+  claim if is_numbered { is_agreed_start(model, case, result) }
+
   guesses.grow_to(case.inputs.size, 0)
   var word = Word(), state: Size = start_state
   for at, input in case.inputs {
+    invariant word.size == at and state == model.machine.state_after(start_state, word)
+    invariant if is_numbered { begins_with(model, case, word) }
+
     number = inputs.known_number(input, guesses[at]) else break
     guesses[at] = number
     expected = case.expected.get(at) else break
@@ -50,6 +93,10 @@ fn agreed_start<Input: Equal + Copy + Owned, Output: Equal + Copy + Owned, Input
     if model.outputs[transition.output] != expected { break }
     word.push(number)
     state = transition.target
+  }
+
+  prove if is_numbered { is_agreed_start(model, case, word) } by {
+    start_is_agreed(model, case, word)
   }
 
   word
@@ -62,12 +109,42 @@ fn remaining_words(
   max_steps: Size,
   passed: [Word],
 ) -> List<Word> fails Full {
+  claim if succeeds {
+    any usual: List<Word> { is_whole_suite(usual, machine, extra_states) }
+  }
+
+  claim every usual: List<Word> {
+    if is_whole_suite(usual, machine, extra_states) {
+      left = uncovered(usual, passed)
+      succeeds == (step_count(left) <= max_steps) and if succeeds { result == left }
+    }
+  }
+
   done = WordTree.of(passed, Size.largest()) catch _ { panic("the passed words fit in memory") }
 
   // No test of a suite is the start of another, so those that are left out have at most the steps
   // of the passed words. If the usual suite has more than this, what remains of it can't fit.
   usual_limit = max_steps.plus_capped(done.step_count())
-  remaining = wp.generate(machine, extra_states, usual_limit).filter(word => not done.has(word))
+  prove every usual: List<Word> {
+    if are_apart(usual) {
+      step_count(usual) <= step_count(uncovered(usual, passed)) + done.step_count()
+    }
+  } by {
+    done.leaves_cover_all()
+    few_steps_are_skipped(usual, passed, done.all_leaves())
+  }
+
+  words = wp.generate(machine, extra_states, usual_limit)
+  prove is_whole_suite(words, machine, extra_states)
+  prove every usual: List<Word> {
+    if is_whole_suite(usual, machine, extra_states) { usual == words }
+  } by {
+    wp.only_one_usual(usual, words, machine, extra_states)
+  }
+
+  prove every word in words { done.words.has(word) == covers(passed, word) }
+  remaining = words.filter(word => not done.has(word))
+  prove remaining == uncovered(words, passed)
   if remaining.sum(word => word.size) > max_steps { fail Full {} }
   remaining
 }

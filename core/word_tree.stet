@@ -147,12 +147,25 @@ pub fn WordTree.leaf_count(self) -> Size {
 }
 
 // The steps that it takes to run all of its words.
-pub fn WordTree.step_count(self) -> Size { @steps }
+pub fn WordTree.step_count(self) -> Size {
+  claim result == step_count(@all_leaves())
+
+  @steps
+}
 
 // Whether the word is one that was added, or the start of one.
 pub fn WordTree.has(self, word: [Size]) -> Bool {
+  claim result == @words.has(word)
+
   var node: Size = root
-  for input in word { node = @children.get((node, input)) else return false }
+  for at, input in word {
+    invariant node < @words.size and @words[node] == word[..at]
+
+    prove if @words.has(word) { @words.has(word[..at + 1]) }
+    prove if @words.has(@words[node] + [input]) { @children.has((node, input)) }
+    node = @children.get((node, input)) else return false
+  }
+
   true
 }
 
@@ -282,6 +295,7 @@ pub fn WordTree.graft(edit self, node: Size, suffixes: WordTree) fails Full {
 pub fn WordTree.longest_words(self) -> List<Word> {
   claim result.sum(word => word.size) <= @max_steps
   claim are_apart(result) and result == longest_among(@words, @words.size)
+  claim every word in result { word.size > 0 }
   claim every word in @words {
     word.size == 0 or any longest in result { word.is_prefix_of(longest) }
   }
@@ -318,6 +332,20 @@ fn WordTree.spell(self, node: Size) -> Word {
   }
 
   word
+}
+
+pub proof fn WordTree.leaves_cover_all(self) {
+  claim covers_all(@all_leaves(), @words)
+
+  prove every count in 0..@nodes.size + 1 {
+    every node in 0..count {
+      if @nodes[node].is_leaf { @leaves(count, -1).has(@words[node]) }
+    }
+  }
+
+  prove every node in 0..@nodes.size { covers(@all_leaves(), @words[node]) } by {
+    leads_to_leaf(self, node)
+  }
 }
 
 proof fn leads_to_leaf(tree: WordTree, node: Int) {

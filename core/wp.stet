@@ -41,7 +41,9 @@ pub fn generate(machine: Machine, extra_states: Size, max_steps: Size) -> List<W
     is_wp_suite(result, machine, extra_states) and are_apart(result)
   }
 
-  claim if succeeds { are_usual(result, machine, extra_states) }
+  claim if succeeds {
+    are_usual(result, machine, extra_states) and every word in result { word.size > 0 }
+  }
 
   // It doesn't refuse if there's any way to run the Wp method's words within the limit.
   claim every rival: List<Word> {
