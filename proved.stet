@@ -1,17 +1,19 @@
 // The package's rules, stated from end to end on the calls that a user makes. Nothing here is
 // compiled into a user's program.
 
-part proofs/by_equality, proofs/end_to_end, proofs/explanations
+part proofs/by_equality, proofs/end_to_end, proofs/explanations, proofs/passed_tests
 
-import ./conformance { Explanation, Model, Suite, explore, explore_by_equality }
+import ./conformance { Explanation, Model, Suite, Test, explore, explore_by_equality }
 import ./core/behaviour { outputs_of, state_after, table_keeps_step, treats_equals_alike }
+import ./core/covering { step_count }
 import ./core/explaining {
   fault_of, follow_up_shows_difference, has_exact_suspects, is_about, is_disagreement, is_listed,
   routes_lead_to_states, word_is_found_again, has_surplus,
 }
 import ./core/faults { Fault }
 import ./core/fewest { acts_as, none_is_smaller }
-import ./core/machine { AnyWord, Machine, Transition, start_state }
+import ./core/machine { AnyWord, Machine, Transition, Word, start_state }
+import ./core/skipping { are_tests_of, begins_with, is_whole_suite, unpassed }
 import ./core/stepping { are_below, has_no_repeats, is_table_of, picked }
 import ./core/wp
 
@@ -225,6 +227,147 @@ pub proof fn tests_expect_what_was_written(written: Written, extra_states: Size,
     } by {
       answers_as_written(model, written.behaviour, words[at])
     }
+  }
+}
+
+// All that a user gives in order to get the tests that remain, other than the model.
+pub data Request {
+  extra_states: Size,
+  max_steps: Size,
+  passed: List<Test<Int, Int>>,
+  is_hashed: Bool,
+}
+
+pub fn Request.answered_by(self, model: Model<Int, Int>) -> Suite<Int, Int> {
+  claim if succeeds {
+    any usual: List<Word> { is_whole_suite(usual, model.machine, @extra_states) }
+  }
+
+  claim every usual: List<Word> {
+    if is_whole_suite(usual, model.machine, @extra_states) {
+      left = unpassed(model, usual, @passed)
+      succeeds == (step_count(left) <= @max_steps)
+        and if succeeds { are_tests_of(model, result.tests, left) }
+    }
+  }
+
+  if @is_hashed {
+    model.remaining_suite(@extra_states, @max_steps, @passed)
+  } else {
+    model.remaining_suite_by_equality(@extra_states, @max_steps, @passed)
+  }
+}
+
+pub spec fn is_start_of(case: Test<Int, Int>, longer: Test<Int, Int>) -> Bool {
+  case.inputs.is_prefix_of(longer.inputs) and case.expected.is_prefix_of(longer.expected)
+}
+
+pub spec fn not_yet_passed(tests: [Test<Int, Int>], passed: [Test<Int, Int>]) -> [Test<Int, Int>] {
+  tests.filter(case => not passed.any(longer => is_start_of(case, longer)))
+}
+
+pub spec fn Behaviour.passes(self, tests: [Test<Int, Int>]) -> Bool {
+  every case in tests { @outputs(case.inputs) == case.expected }
+}
+
+// I get the usual suite, in its order, less each test that I've passed. I'm refused just when what
+// remains doesn't fit.
+pub proof fn just_the_rest_remains(model: Model<Int, Int>, request: Request, any_limit: Size) {
+  claim if model.suite(request.extra_states, any_limit) returns usual
+      and request.answered_by(model) fails {
+    not_yet_passed(usual.tests, request.passed).sum(case => case.inputs.size) > request.max_steps
+  }
+
+  claim if model.suite(request.extra_states, any_limit) returns usual
+      and request.answered_by(model) returns suite {
+    suite.tests == not_yet_passed(usual.tests, request.passed)
+      and suite.tests.sum(case => case.inputs.size) <= request.max_steps
+  }
+
+  if model.suite(request.extra_states, any_limit) returns usual {
+    spec words = wp.generate(model.machine, request.extra_states, any_limit)
+    suite_is_whole(model, request.extra_states, any_limit)
+    tests_remain_as_their_words(model, usual.tests, words, request.passed)
+    if request.answered_by(model) fails {
+      prove step_count(unpassed(model, words, request.passed)) > request.max_steps
+    }
+
+    if request.answered_by(model) returns suite {
+      same_words_same_tests(
+        model,
+        suite.tests,
+        not_yet_passed(usual.tests, request.passed),
+        unpassed(model, words, request.passed),
+      )
+    }
+  }
+}
+
+// The order of my passed tests, and any repeats among them, make no difference.
+pub proof fn order_and_repeats_are_ignored(model: Model<Int, Int>, one: Request, other: Request) {
+  require one.extra_states == other.extra_states, one.max_steps == other.max_steps
+  require one.passed.all(case => other.passed.has(case)),
+    other.passed.all(case => one.passed.has(case))
+
+  claim if one.answered_by(model) returns _ { not (other.answered_by(model) fails) }
+  claim if one.answered_by(model) returns suite and other.answered_by(model) returns again {
+    again == suite
+  }
+
+  if one.answered_by(model) returns suite {
+    prove every usual: List<Word> {
+      unpassed(model, usual, one.passed) == unpassed(model, usual, other.passed)
+    } by {
+      same_passed_same_words(model, usual, one.passed, other.passed)
+    }
+
+    prove not (other.answered_by(model) fails)
+
+    if other.answered_by(model) returns again {
+      prove every usual: List<Word> {
+        if is_whole_suite(usual, model.machine, one.extra_states) { again.tests == suite.tests }
+      } by {
+        same_words_same_tests(model, again.tests, suite.tests, unpassed(model, usual, one.passed))
+      }
+    }
+  }
+}
+
+// Skipping hides no fault. An implementation within the allowance that passed the tests that I
+// handed over, whatever model they were for, and passes those that remain, behaves like my model.
+pub proof fn skipping_hides_no_fault(
+  written: Written,
+  request: Request,
+  implementation: Behaviour,
+  states: List<Int>,
+) {
+  require implementation.stays_among(states, written.inputs), implementation.passes(request.passed)
+
+  claim if written.model() returns model
+      and request.answered_by(model) returns suite
+      and states.size <= model.state_count() + request.extra_states
+      and implementation.passes(suite.tests) {
+    implementation.is_like(written.behaviour, written.inputs)
+  }
+
+  if written.model() returns model
+      and request.answered_by(model) returns suite
+      and states.size <= model.state_count() + request.extra_states
+      and implementation.passes(suite.tests) {
+    spec machine = implementation.numbered(states, model)
+    prove every usual: List<Word> {
+      if is_whole_suite(usual, model.machine, request.extra_states) {
+        machine.behaves_like(model.machine)
+      }
+    } by {
+      every_word_is_answered(model, implementation, usual, request.passed, suite.tests)
+      prove every word in usual { machine.agrees_on(model.machine, word) } by {
+        answers_as_written(model, written.behaviour, word)
+        agrees_as_its_table(model, written.behaviour, implementation, states, word)
+      }
+    }
+
+    alike_as_its_table(model, written.behaviour, implementation, states)
   }
 }
 
