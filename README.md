@@ -56,6 +56,41 @@ It prints `test 3, after [coin, coin, push, push]: expected false, but got true`
 
 Count the allowance from `state_count()`, and not from the states that you wrote, since there may be fewer.
 
+## Skipping the tests that you've passed
+After you correct a model or add an input, most of the new suite has usually been run before. Hand over the tests that your implementation has passed, and you get just the rest. Here the turnstile passed its three tests, and then gained a kick, which does nothing:
+
+```stet
+type Action = coin | push | kick
+
+fn turnstile(is_paid: Bool, action: Action) -> (Bool, Bool) {
+  match action {
+    :coin => (true, false)
+    :push => (false, is_paid)
+    :kick => (is_paid, false)
+  }
+}
+
+fn main() {
+  earlier = conformance.explore(false, [Action.coin, :push], turnstile)
+  passed = earlier.suite(extra_states: 0, max_steps: 10_000).tests
+
+  model = conformance.explore(false, Action.all, turnstile)
+  suite = model.remaining_suite(extra_states: 0, max_steps: 10_000, passed)
+  Console.print("{suite.tests.map(case => case.inputs)}")
+}
+```
+
+It prints `[[kick, push], [coin, kick, push]]`. That's an ordinary suite, which may be empty. Once its tests pass, hand over `passed + suite.tests` the next time.
+
+| Call | What it does |
+|-|-|
+| `model.remaining_suite(extra_states, max_steps, passed)` | The usual suite, in its order, less each test that's in `passed` or is the start of one there. If those that remain have more than `max_steps` inputs between them, it fails with `SuiteTooLarge`. |
+| `model.remaining_suite_by_equality(…)` | The same, for inputs that can't be hashed. It suits some thousands of different ones. |
+
+The passed tests may be in any order, with repeats, and from any allowance, a follow-up, an earlier model or your own hand. Each counts up to its first input that the model lacks, or its first expected output that the model doesn't give. So a test comes back if a correction changed what it expects. One that you've passed only the start of comes back whole.
+
+**Hand over only tests that this same implementation passed.** If it has changed since, run the whole suite. Inputs that don't equal themselves, such as NaNs, can't be told apart. A passed one is taken for the model's, if it has just one. So if you replace one such input with another, leave out the tests that used the old one.
+
 ## Explaining a failed run
 A mismatch shows where a fault came out, and seldom where it is. These are the results of a turnstile that stays open after a push:
 
@@ -114,6 +149,8 @@ Time grows with the square of the states if it takes a long run of inputs to tel
 
 A refusal can cost as much as filling the limit: about two seconds and 500 MB for each 10 million steps. So choose a `max_steps` that your memory could hold.
 
+Skipping three million passed steps takes about a second. The usual suite is still worked out, so for time and memory, count the passed steps as part of your limit. Inputs that can't be hashed take longer if there are thousands of them and the tests jump about among them, since each is then compared with the model's in turn.
+
 Explaining three million steps takes about a second, or several for a lock, a button or a counter. It tries every next state for each transition that all the wrong tests took. So it's slower if there are thousands of both, however few the steps: a clock of 10,000 ticks takes 15 seconds. It's slower still if the tests take long, varied runs of inputs to rule each one out. A timer that never fires has a suspect for each pair of its states, at about 100 bytes each.
 
 A follow-up runs each of its tests on each suspect. Telling 1,000 suspects apart with 1.4 million steps takes about ten seconds.
@@ -126,6 +163,11 @@ proved.stet states these on the calls that you make, from your step function to 
 - Nothing that behaves like your model has fewer states than `state_count()`.
 - Exploring a model that has no NaN is never refused, unless you gave a limit on states.
 - A suite has at most `max_steps` steps. If some limit gets you a suite, no limit that it fits is refused, and they all give that very suite.
+
+It states these of the tests that remain:
+- They're the usual suite's, in the same order, less just those whose inputs and expected outputs are the start of a passed test's. You're refused just when they don't fit your limit.
+- The order of the passed tests, and any repeats among them, make no difference.
+- Skipping hides no fault. An implementation within the allowance that passes both the tests that you handed over and those that remain behaves like your model.
 
 It states these of explanations:
 - The suspects are exactly the one-transition changes to the minimised model that give all your outputs, and their routes lead to their states.
@@ -140,16 +182,18 @@ These are proved too:
 
 **Where the proofs stop:**
 - They're about calls that return or are refused, and not about one that panics or runs out of memory.
-- Stet proves generic code for particular types. The first two lists are proved for every finite step function whose states, inputs and outputs are Ints, by either way of exploring or explaining. Your types run the same code.
+- Stet proves generic code for particular types. The first three lists are proved for every finite step function whose states, inputs and outputs are Ints, by either way of exploring, skipping or explaining. Your types run the same code.
 - For Sets and floats, only one of those rules is proved: each test expects what your step function gives, provided that the function treats equal states alike.
 
-**Checked on every call:** the states that were merged behave alike, and so do the suspects that were taken to. An explanation also checks that the model lists each input and output once, and numbers its states in the order of their routes. The proofs above rest on those checks, and the package panics if one ever fails.
+**Checked on every call:** the states that were merged behave alike, and so do the suspects that were taken to. An explanation also checks that the model lists each input and output once, and numbers its states in the order of their routes. Skipping checks that it lists each input once. The proofs above rest on those checks, and the package panics if one ever fails.
 
 **Only tested,** on generated machines of up to 80 states and 8 inputs, and a few with thousands of states or more:
 - Exploring and generating end, and don't panic.
 - A suite or a refusal takes time in proportion to the limit, for locks, buttons and grids.
 
 Smaller generated machines, or examples, test the rest: that no test is a prefix of another, that each state's word and W's words are as short as they can be, that `max_states` is exact, that an input that's listed twice counts once, what happens to a NaN, `step_count`, and the messages.
+
+For skipping, examples test floats, Sets, NaNs, what a refusal says, and the speed.
 
 The rest of an explanation is only tested, against slow, plain versions on generated runs of up to 12 states: the symptoms, the order of the suspects and that none is listed twice, that routes are the shortest and first, which surplus, disagreement or unfinished tests are given, and that no disagreement is missed. So is that a follow-up expects the model's outputs, has fewer tests than suspects, and is refused only if it doesn't fit. Examples test which invalid test is given, NaNs, the report and the speed.
 

@@ -1,7 +1,7 @@
 #!/bin/sh
 # A user's release proves each `proved require` of this package again, for the user's own types. So
-# this proves a program that explains floats and Sets, for which the rules about Ints don't all hold.
-# Run it from the package's folder. It takes about three minutes.
+# this proves a program that explains and skips tests of floats and Sets, for which the rules about
+# Ints don't all hold. Run it from the package's folder. It takes about three minutes.
 set -e
 package=$PWD
 scratch=$(mktemp -d)
@@ -20,6 +20,9 @@ fn main() {
   sets = conformance.explore_by_equality(0, [1, 2], (s, i) => ((s + 1) % 3, Set.of([s, i])))
   more = sets.explain_by_equality(sets.suite(0, 1000), [[Set.of([9])]]).follow_up(1000)
   Console.print("{more.tests.size}")
+
+  left = floats.remaining_suite_by_equality(1, 1000, floats.suite(0, 1000).tests)
+  Console.print("{left.tests.size} {sets.remaining_suite(1, 1000, more.tests).tests.size}")
 }
 END
 stet prove
