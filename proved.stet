@@ -288,9 +288,6 @@ pub proof fn just_the_rest_remains(model: Model<Int, Int>, request: Request, any
     spec words = wp.generate(model.machine, request.extra_states, any_limit)
     suite_is_whole(model, request.extra_states, any_limit)
     tests_remain_as_their_words(model, usual.tests, words, request.passed)
-    if request.answered_by(model) fails {
-      prove step_count(unpassed(model, words, request.passed)) > request.max_steps
-    }
 
     if request.answered_by(model) returns suite {
       same_words_same_tests(
@@ -320,8 +317,6 @@ pub proof fn order_and_repeats_are_ignored(model: Model<Int, Int>, one: Request,
     } by {
       same_passed_same_words(model, usual, one.passed, other.passed)
     }
-
-    prove not (other.answered_by(model) fails)
 
     if other.answered_by(model) returns again {
       prove every usual: List<Word> {

@@ -4,7 +4,7 @@ part skipping_terms
 
 import ./codebook { Codebook }
 import ./covering { are_apart, covers, covers_all, no_fewer_steps, step_count }
-import ./machine { AnyWord, Machine, Word, runs_in_two_parts, start_state }
+import ./machine { AnyWord, Machine, Word, start_state }
 import ./numbering { Numbering }
 import ./stepping { has_no_repeats }
 import ./suite { Suite, Test }
@@ -54,11 +54,6 @@ pub fn remaining_tests<Input: Equal + Copy + Owned, Output: Equal + Copy + Owned
   } by {
     prove every word in usual {
       covers(starts, word) == passed.any(case => begins_with(model, case, word))
-    } by {
-      spec any_word = AnyWord { inputs: word }
-      prove every at, start in starts {
-        begins_with(model, passed[at], any_word.inputs) == any_word.inputs.is_prefix_of(start)
-      }
     }
   }
 
@@ -90,6 +85,8 @@ fn agreed_start<Input: Equal + Copy + Owned, Output: Equal + Copy + Owned, Input
   var word = Word(), state: Size = start_state
   for at, input in case.inputs {
     invariant word.size == at and state == model.machine.state_after(start_state, word)
+
+    // So far, the test has the model's inputs and expects its outputs.
     invariant if is_numbered { begins_with(model, case, word) }
 
     number = inputs.known_number(input, guesses[at]) else break

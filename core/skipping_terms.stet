@@ -71,21 +71,7 @@ proof fn few_steps_are_skipped(words: [Word], passed: [Word], longest: [Word]) {
   claim step_count(words) <= step_count(uncovered(words, passed)) + step_count(longest)
 
   spec skipped = words.filter(word => covers(passed, word))
-  steps_are_split(words, passed)
-  prove covers_all(longest, skipped)
   no_fewer_steps(longest, skipped)
-}
-
-proof fn steps_are_split(words: [Word], passed: [Word]) {
-  spec skipped = words.filter(word => covers(passed, word))
-
-  require are_apart(words)
-  decreases words.size
-
-  claim step_count(words) == step_count(uncovered(words, passed)) + step_count(skipped)
-  claim are_apart(skipped)
-
-  if words.size > 0 { steps_are_split(words[..words.size - 1], passed) }
 }
 
 // A start that the test doesn't carry on with any input is the whole of what it agrees on.
@@ -105,8 +91,6 @@ proof fn start_is_agreed<Input: Equal + Owned, Output: Equal + Owned>(
     if word.inputs.is_prefix_of(start) {
       begins_with_less(model, case, start, word.inputs.size)
     } else if begins_with(model, case, word.inputs) {
-      prove every at in 0..min(start.size, word.inputs.size) { word.inputs[at] == start[at] }
-      prove word.inputs.size > start.size
       begins_with_less(model, case, word.inputs, start.size + 1)
       prove word.inputs[..start.size + 1] == start + [word.inputs[start.size]]
     }
@@ -122,6 +106,4 @@ proof fn begins_with_less<Input: Equal + Owned, Output: Equal + Owned>(
   require begins_with(model, case, word), 0 <= size <= word.size
 
   claim begins_with(model, case, word[..size])
-
-  runs_in_two_parts(model.machine, start_state, word[..size], word[size..])
 }

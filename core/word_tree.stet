@@ -122,7 +122,6 @@ pub fn WordTree.of(words: [Word], max_steps: Size) -> WordTree fails Full {
   for at, word in words {
     invariant tree.max_steps == max_steps and covers_all(words, tree.words)
     invariant every done in 0..at { tree.words.has(words[done]) }
-    invariant tree.words == with_suffixes([[]], [], words, at)
 
     tree.add_suffix(root, word)
   }
@@ -161,7 +160,6 @@ pub fn WordTree.has(self, word: [Size]) -> Bool {
   for at, input in word {
     invariant node < @words.size and @words[node] == word[..at]
 
-    prove if @words.has(word) { @words.has(word[..at + 1]) }
     prove if @words.has(@words[node] + [input]) { @children.has((node, input)) }
     node = @children.get((node, input)) else return false
   }
@@ -236,7 +234,6 @@ pub fn WordTree.add_suffix(edit self, node: Size, suffix: [Size]) fails Full {
   var last = node
   for at, input in suffix {
     invariant last < @words.size and @words[last] == old @words[node] + suffix[..at]
-    invariant @words == with_suffix(old @words, old @words[node], suffix[..at])
     invariant every added in old @words.size..@words.size {
       @words[added].is_prefix_of(old @words[node] + suffix)
     }
@@ -277,7 +274,6 @@ pub fn WordTree.graft(edit self, node: Size, suffixes: WordTree) fails Full {
       copies[done] < @words.size and @words[copies[done]] == old @words[node] + suffixes.words[done]
     }
 
-    invariant @words == with_graft(old @words, old @words[node], suffixes.words, at)
     invariant every tests: List<Word> {
       if (old self).fits_in(tests)
           and every suffix in suffixes.words { covers(tests, old @words[node] + suffix) } {

@@ -104,6 +104,7 @@ pub proof fn only_one_usual(one: [Word], other: [Word], model: Machine, extra_st
         }
       }
     } by {
+      // Whichever ended first stays as it is until the other does.
       stays_ended(first, a, model, extra_states, b.probes.size)
       stays_ended(first, b, model, extra_states, a.probes.size)
     }

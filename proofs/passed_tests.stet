@@ -66,11 +66,6 @@ proof fn same_passed_same_words(
 
   claim unpassed(model, words, one) == unpassed(model, words, other)
 
-  prove every word in words {
-    one.any(case => begins_with(model, case, word))
-      == other.any(case => begins_with(model, case, word))
-  }
-
   filter_same(
     words,
     word => not one.any(case => begins_with(model, case, word)),
@@ -112,8 +107,6 @@ proof fn every_word_is_answered(
   } by {
     if passed.first_where(case => begins_with(model, case, word)) is some(case) {
       passed_word_is_answered(model, implementation, case, word)
-    } else {
-      prove left.has(word)
     }
   }
 }
