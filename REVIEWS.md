@@ -18,3 +18,14 @@ The owner has since settled these as the package behaves, and README.md gives th
 - **Inputs that are `==` count as one.** Given `[0.0, -0.0]`, no test sends -0.0, so a fault that only it shows is missed.
 - **A model with one input takes time that grows with the square of its states,** though its suite is one short test. A clock of 32,768 ticks took 32 s, and one of 86,400 had no answer after 400 s.
 - **The limit bounds memory only loosely.** Refusing a lock at 10 million steps takes up to 450 MB, so a limit of a billion can use up memory before it's reached.
+
+## 2027-01-06, after explaining and skipping were added
+I called the package from a program of my own. On 20,000 drawn corrections to a model, with inputs added, dropped and reordered, and passed tests shuffled, repeated, cut short or lengthened, I compared what remains with a plain filter, at the exact limit and one less. Then I explained each run, followed it up and explained it again. I tried optional, Text, List and float types, NaNs, both zeros and the largest limits, and proved that caller. I timed timers, clocks, shift registers, 4,096 Sets and 65,536 floats. I found no panic, and no wrong answer but for the gaps below.
+
+### Bugs
+1. **A refusal takes a minute and a half, and 6 GB.** The model is a 24-hour countdown timer, whose state is the seconds left, from 0. Input 0 is a tick, which returns `(max(left - 1, 0), left == 1)`. Input 1 adds five minutes, and returns `(min(left + 300, 86_400), false)`. `suite(extra_states: 0, max_steps: 30_000_000)` should be refused within about 6 s and 1.5 GB, by README.md's figures, which a user relies on to choose a limit that their memory can hold. It was refused after 85 s, with a peak of 6.0 GB. At a limit of 25 million, it's refused in 0.07 s and 31 MB.
+2. **A follow-up with no tests takes minutes.** The model is a clock of n ticks with one input, which starts at 0 and returns `((state + 1) % n, Int(state == n - 1))`. The implementation differs only in that state 600 goes to 200, so it never fires. Explain its results for the suite with no extra states, and call `follow_up(max_steps: 10_000_000)`. The suspects all behave alike, so the answer is rightly empty. It should take seconds, as explaining does, since the one cost that README.md gives for a follow-up is running its tests on each suspect. It took 7 s for n = 1,800, 93 s for 3,600 and 259 s for 5,000. Explaining those took 1, 5 and 9 s.
+
+### Named gaps, for the owner to decide
+- **Skipping can leave out tests that never ran, with no warning.** Take the inputs `[speed(NaN), stop]`, the start `false` and the step `(command is not :stop, state)`, and pass its suite. Replace `speed(NaN)` by `heat(NaN)`. All three of the new tests use `heat`, yet none remains, so any fault in it is missed. Replacing `speed(0.0)` by `speed(-0.0)` leaves none either. NOTES.md asks about the first of these.
+- **Skipping is slow for very many unhashable inputs, if the passed tests are out of order.** The ticket asks for seconds, in any order, for any model that can be explored. README.md promises that only up to some thousands of inputs. Take the floats 0 to 65,535 as inputs, and 8 states in a ring, where only the last input moves on and the output is the state. It's explored in 2 s. Skipping its whole suite of 2.9 million steps took 2 s in order, 14 s backwards and 43 s shuffled.
