@@ -158,14 +158,14 @@ A follow-up runs each of its tests on each suspect. Telling 1,000 suspects apart
 ## What's proved
 proved.stet states these on the calls that you make, from your step function to the verdict of `first_mismatch`:
 - Each test uses only your inputs, and expects what your step function gives. So an implementation that behaves like your model passes.
-- One that passes behaves like your model on every sequence of your inputs, if it has at most `state_count() + extra_states` states. core/wp_theorem.stet has the argument.
+- One that passes behaves like your model on every sequence of your inputs, if it's deterministic, is reset before each test and has at most `state_count() + extra_states` states. core/wp_theorem.stet has the argument.
 - `run` gives your step function's outputs, or none just when an input isn't one of yours.
 - Nothing that behaves like your model has fewer states than `state_count()`.
 - Exploring a model that has no NaN is never refused, unless you gave a limit on states.
-- A suite has at most `max_steps` steps. If some limit gets you a suite, no limit that it fits is refused, and they all give that very suite.
+- A suite has at most `max_steps` steps. Every limit that it fits gives you that same suite.
 
 It states these of the tests that remain:
-- They're the usual suite's, in the same order, less just those whose inputs and expected outputs are the start of a passed test's. You're refused just when they don't fit your limit.
+- You get the usual suite's tests, in the same order. One is left out just when a passed test begins with its inputs and its expected outputs. You're refused just when the rest don't fit your limit.
 - The order of the passed tests, and any repeats among them, make no difference.
 - Skipping hides no fault. An implementation within the allowance that passes both the tests that you handed over and those that remain behaves like your model.
 
@@ -177,24 +177,25 @@ It states these of explanations:
 
 These are proved too:
 - Every state of the minimised model can be reached, and no two behave alike.
-- A suite is refused only if no tests within the limit could run the Wp method's words. That's for the word to each state and the W that this package chooses, and another choice might need fewer steps. core/wp_definition.stet says which words those are.
+- A suite is refused only if the Wp method's tests can't fit your limit, given the inputs that this package chooses to reach each state and to tell states apart. Another choice might need fewer steps. core/wp_definition.stet defines those tests.
 - `first_mismatch` returns none just when the results are the expected ones. Otherwise it gives the first test and step that differ, how they differ, and that test's inputs as far as that step.
 
 **Where the proofs stop:**
 - They're about calls that return or are refused, and not about one that panics or runs out of memory.
-- Stet proves generic code for particular types. The first three lists are proved for every finite step function whose states, inputs and outputs are Ints, by either way of exploring, skipping or explaining. Your types run the same code.
+- Stet proves generic code for particular types. These rules are proved for every finite step function whose states, inputs and outputs are Ints, with or without `_by_equality`. Other types share that code, but not its proofs.
 - For Sets and floats, only one of those rules is proved: each test expects what your step function gives, provided that the function treats equal states alike.
+- Some of the rules are false for NaNs, and for values that are `==` but act differently, such as 0.0 and -0.0. A suite can then miss a fault, and so can skipping. Explaining refuses a model's own tests if it has several NaN inputs.
 
-**Checked on every call:** the states that were merged behave alike, and so do the suspects that were taken to. An explanation also checks that the model lists each input and output once, and numbers its states in the order of their routes. Skipping checks that it lists each input once. The proofs above rest on those checks, and the package panics if one ever fails.
+**Checked on every call:** the states that were merged behave alike, and so do any suspects that are treated as alike. An explanation also checks that the model lists each input and output once, and numbers its states in the order of their routes. Skipping checks that it lists each input once. The proofs above rest on those checks, and the package panics if one ever fails.
 
 **Only tested,** on generated machines of up to 80 states and 8 inputs, and a few with thousands of states or more:
 - Exploring and generating end, and don't panic.
 - A suite or a refusal takes time in proportion to the limit, for locks, buttons and grids.
 
-Smaller generated machines, or examples, test the rest: that no test is a prefix of another, that each state's word and W's words are as short as they can be, that `max_states` is exact, that an input that's listed twice counts once, what happens to a NaN, `step_count`, and the messages.
+Smaller generated machines, or examples, test the rest: that no test is a prefix of another, that the inputs which reach a state, or tell two apart, are as few as they can be, that `max_states` is exact, that an input that's listed twice counts once, what happens to a NaN, `step_count`, and the messages.
 
 For skipping, examples test floats, Sets, NaNs, what a refusal says, and the speed.
 
-The rest of an explanation is only tested, against slow, plain versions on generated runs of up to 12 states: the symptoms, the order of the suspects and that none is listed twice, that routes are the shortest and first, which surplus, disagreement or unfinished tests are given, and that no disagreement is missed. So is that a follow-up expects the model's outputs, has fewer tests than suspects, and is refused only if it doesn't fit. Examples test which invalid test is given, NaNs, the report and the speed.
+The rest of an explanation is only tested, against slow, plain versions on generated runs of up to 12 states: the symptoms, the order of the suspects and that none is listed twice, that routes are the shortest and first, which surplus, disagreement or unfinished tests are given, and that no disagreement is missed. The same tests check that a follow-up expects the model's outputs, has fewer tests than suspects, and is refused only if it doesn't fit. Examples test which invalid test is given, NaNs, the report and the speed.
 
 The guarantee is also tested from end to end, with every two-input, two-output machine of two states, every one of three states against a sample of models, and faults hidden behind extra states.
