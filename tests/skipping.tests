@@ -147,6 +147,43 @@ test "a passed NaN is recognised if the model has just one" {
   expect several.tests.map(case => case.expected) == [[true], [true]]
 }
 
+type Command = poll | speed(F64) | heat(F64)
+
+// Its state is whether a setting was made since the last poll.
+fn controller(setting: Command) -> Model<Command, Bool> {
+  explore_by_equality(false, [Command.poll, setting], (is_set, command) => {
+    if command is :poll { (false, is_set) } else { (true, false) }
+  })
+}
+
+// This is written out, since a list that has a NaN equals no other.
+fn commands_left(setting: Command, max_steps: Size, passed: [Test<Command, Bool>]) -> Text {
+  suite = controller(setting).remaining_suite_by_equality(0, max_steps, passed)
+  "{suite.tests.map(case => case.inputs)}"
+}
+
+test "tests of a new input that holds a NaN aren't skipped for those of another" {
+  nan = F64.infinity() - F64.infinity()
+  passed = controller(:speed(nan)).suite(0, 100).tests
+  expect passed.size == 3
+  expect commands_left(:heat(nan), 6, passed)
+    == "[[heat(NaN), poll, poll], [heat(NaN), heat(NaN), poll]]"
+  expect commands_left(:heat(nan), 5, passed) fails SuiteTooLarge { max_steps: 5, .. }
+}
+
+test "a passed test counts up to its first NaN, even if the model hasn't changed" {
+  speed = Command.speed(F64.infinity() - F64.infinity())
+  passed =
+    each(controller(speed).suite(0, 100).tests, [expecting([Command.poll, :poll, speed], "FFF")])
+  expect commands_left(speed, 100, passed)
+    == "[[speed(NaN), poll, poll], [speed(NaN), speed(NaN), poll]]"
+}
+
+test "a passed float counts as any that equals it" {
+  (earlier, later) = each((1.5, 1.5), (0.0, -0.0))
+  expect commands_left(:speed(later), 0, controller(:speed(earlier)).suite(0, 100).tests) == "[]"
+}
+
 test "a passed test that expects a NaN matches no output" {
   model = explore_by_equality(0, [1], (state, _) => (state, 1.0))
   passed = [Test<Int, F64> { inputs: [1], expected: [F64.infinity() - F64.infinity()] }]
