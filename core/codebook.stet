@@ -47,8 +47,10 @@ fn Codebook.number_of(edit self, value: T) -> Size {
 
 // Returns none for a value that has no number, and doesn't give it one.
 pub fn Codebook.known_number(self, value: T, guess: Size) -> Size? {
-  claim if value == value {
-    if result is some(number) { @values().get(number) == value } else { not @values().has(value) }
+  claim if result is some(number) {
+    @values().get(number) == value
+  } else {
+    not @values().has(value)
   }
 
   if value == value { @numbering.known_number(value, guess) } else { @nan_number }

@@ -20,9 +20,6 @@ pub fn remaining_tests<Input: Equal + Copy + Owned, Output: Equal + Copy + Owned
   passed: [Test<Input, Output>],
   take no_inputs: Inputs,
 ) -> Suite<Input, Output> fails SuiteTooLarge {
-  // A NaN is taken for the model's, though the two aren't equal.
-  spec has_no_nan = passed.all(case => equal_themselves(case.inputs))
-
   proved require no_inputs.values().size == 0
 
   claim if succeeds {
@@ -30,7 +27,7 @@ pub fn remaining_tests<Input: Equal + Copy + Owned, Output: Equal + Copy + Owned
   }
 
   claim every usual: List<Word> {
-    if has_no_nan and is_whole_suite(usual, model.machine, extra_states) {
+    if is_whole_suite(usual, model.machine, extra_states) {
       left = unpassed(model, usual, passed)
       succeeds == (step_count(left) <= max_steps)
         and if succeeds { are_tests_of(model, result.tests, left) }
@@ -40,15 +37,14 @@ pub fn remaining_tests<Input: Equal + Copy + Owned, Output: Equal + Copy + Owned
   inputs = Codebook<Input, Inputs>.of(model.inputs, no_inputs)
   var starts = List<Word>(), guesses = List<Size>()
   for done, case in passed {
-    invariant starts.size == done and every at, start in starts {
-      if has_no_nan { is_agreed_start(model, passed[at], start) }
-    }
+    invariant starts.size == done
+      and every at, start in starts { is_agreed_start(model, passed[at], start) }
 
     starts.push(agreed_start(model, inputs, case, edit guesses))
   }
 
   prove every usual: List<Word> {
-    if has_no_nan and is_whole_suite(usual, model.machine, extra_states) {
+    if is_whole_suite(usual, model.machine, extra_states) {
       uncovered(usual, starts) == unpassed(model, usual, passed)
     }
   } by {
@@ -75,9 +71,7 @@ fn agreed_start<Input: Equal + Copy + Owned, Output: Equal + Copy + Owned, Input
   case: Test<Input, Output>,
   edit guesses: List<Size>,
 ) -> Word {
-  spec is_numbered = identical(inputs.values(), model.inputs)
-    and has_no_repeats(model.inputs)
-    and equal_themselves(case.inputs)
+  spec is_numbered = identical(inputs.values(), model.inputs) and has_no_repeats(model.inputs)
 
   claim if is_numbered { is_agreed_start(model, case, result) }
 

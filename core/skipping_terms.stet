@@ -14,10 +14,6 @@ pub spec fn is_whole_suite(words: [Word], machine: Machine, extra_states: Int) -
     and every word in words { word.size > 0 }
 }
 
-pub spec fn equal_themselves<T: Equal>(values: [T]) -> Bool {
-  every value in values { value == value }
-}
-
 // Whether a test begins with a word's inputs, and expects the model's outputs for them.
 pub spec fn begins_with<Input: Equal + Owned, Output: Equal + Owned>(
   model: Model<Input, Output>,

@@ -1,5 +1,5 @@
-// The rule that tests expect what was written, again for types whose `==` is looser than being the
-// same: a Set ignores its order, and 0.0 equals -0.0.
+// Two of the rules again, for types whose `==` isn't the same as being the same: a Set ignores its
+// order, 0.0 equals -0.0, and a NaN equals nothing.
 
 part of proved
 
@@ -73,4 +73,36 @@ pub fn LooseBehaviour.model(self, inputs: [F64]) -> Model<F64, F64> {
   }
 
   explore_by_equality(@start, inputs, (state, input) => @step(state, input))
+}
+
+// A test is left out only if a passed test begins with inputs and expected outputs that equal its
+// own.
+pub proof fn only_passed_floats_are_skipped(
+  model: Model<F64, F64>,
+  extra_states: Size,
+  max_steps: Size,
+  passed: List<Test<F64, F64>>,
+  any_limit: Size,
+) {
+  claim if model.suite(extra_states, any_limit) returns usual
+      and model.remaining_suite_by_equality(extra_states, max_steps, passed) returns suite {
+    every case in usual.tests {
+      suite.tests.any(left => identical(left, case)) or passed.any(longer => {
+        longer.inputs.first_items(case.inputs.size) == case.inputs
+          and longer.expected.first_items(case.expected.size) == case.expected
+      })
+    }
+  }
+
+  if model.suite(extra_states, any_limit) returns usual
+      and model.remaining_suite_by_equality(extra_states, max_steps, passed) returns suite {
+    spec words = wp.generate(model.machine, extra_states, any_limit)
+    prove is_whole_suite(words, model.machine, extra_states)
+    prove are_tests_of(model, suite.tests, unpassed(model, words, passed))
+    prove every at, case in usual.tests {
+      if unpassed(model, words, passed).has(words[at]) {
+        suite.tests.any(left => identical(left, case))
+      }
+    }
+  }
 }
