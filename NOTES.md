@@ -1,7 +1,7 @@
 # Notes
 
 ## Open questions
-- Should a NaN input in a passed test count as the model's one NaN input? For now it does, as it does when explaining, or else those tests could never be skipped. But no two such inputs can be compared. So if `speed(NaN)` is replaced by `heat(NaN)` and the outputs stay the same, tests of the new input are skipped though they were never run.
+None.
 
 ## Rules that must always hold
 1. An implementation that behaves like my model passes every test.
@@ -14,10 +14,11 @@
 8. Any two suspects that behave differently give different outputs on some follow-up test.
 9. When I hand over passed tests, every test that I get is one of the usual suite's, in the same order.
 10. The order of my passed tests, and any repeats among them, make no difference.
+11. A test is left out only if a passed test begins with inputs and expected outputs that equal its own.
 
 ## Other rules
 - The same model, inputs and allowance always give the same suite, in the same order. So results can be brought back to a suite that's generated again.
-- An input that's listed twice counts once, and so do 0.0 and -0.0.
+- An input that's listed twice counts once, and so do 0.0 and -0.0, in passed tests too.
 - A NaN can be the start or an input, and the suite is right for it. But it equals nothing, so `run` doesn't find that input, and it counts each time that it's listed.
 - A model with no inputs has an empty suite.
 - `max_states` counts the reachable states before any are merged.
@@ -30,4 +31,4 @@
 - An explanation that isn't faulty has no follow-up tests.
 - A passed test only counts as far as it expects what the model now gives. So a test whose outputs were changed by a correction comes back, though its inputs have been run before.
 - A passed test with too few or too many expected outputs counts as far as it has both an input and an output. No passed test is refused, even if two contradict each other.
-- In a passed test, an input that doesn't equal itself stands for the model's one such input. If the model has several, the tests that use them always come back.
+- A passed test counts only as far as the step before its first input that doesn't equal itself. So tests with such an input always come back.

@@ -89,7 +89,9 @@ It prints `[[kick, push], [coin, kick, push]]`. That's an ordinary suite, which 
 
 The passed tests may be in any order, with repeats, and from any allowance, a follow-up, an earlier model or your own hand. Each counts up to its first input that the model lacks, or its first expected output that the model doesn't give. So a test comes back if a correction changed what it expects. One that you've passed only the start of comes back whole.
 
-**Hand over only tests that this same implementation passed.** If it has changed since, run the whole suite. Inputs that don't equal themselves, such as NaNs, can't be told apart. A passed one is taken for the model's, if it has just one. So if you replace one such input with another, leave out the tests that used the old one.
+**Hand over only tests that this same implementation passed.** If it has changed since, run the whole suite.
+
+A passed test counts only as far as the step before its first input that doesn't equal itself, such as one that holds a NaN. So tests with such an input always come back, even if the model hasn't changed. 0.0 and -0.0 count as one input, here too.
 
 ## Explaining a failed run
 A mismatch shows where a fault came out, and seldom where it is. These are the results of a turnstile that stays open after a push:
@@ -183,8 +185,8 @@ These are proved too:
 **Where the proofs stop:**
 - They're about calls that return or are refused, and not about one that panics or runs out of memory.
 - Stet proves generic code for particular types. These rules are proved for every finite step function whose states, inputs and outputs are Ints, with or without `_by_equality`. Other types share that code, but not its proofs.
-- For Sets and floats, only one of those rules is proved: each test expects what your step function gives, provided that the function treats equal states alike.
-- Some of the rules are false for NaNs, and for values that are `==` but act differently, such as 0.0 and -0.0. A suite can then miss a fault, and so can skipping. Explaining refuses a model's own tests if it has several NaN inputs.
+- For Sets and floats, each test is proved to expect what your step function gives, provided that the function treats equal states alike. For floats, NaNs included, it's also proved that a test is left out only if a passed test begins with inputs and expected outputs that equal its own. The other rules aren't stated for those types.
+- Some of the rules are false for NaNs, and for values that are `==` but act differently, such as 0.0 and -0.0. A suite can then miss a fault, and so can skipping, which takes -0.0 for 0.0. Explaining refuses a model's own tests if it has several NaN inputs.
 
 **Checked on every call:** the states that were merged behave alike, and so do any suspects that are treated as alike. An explanation also checks that the model lists each input and output once, and numbers its states in the order of their routes. Skipping checks that it lists each input once. The proofs above rest on those checks, and the package panics if one ever fails.
 

@@ -317,6 +317,9 @@ pub fn Model.remaining_suite<Input: Key + Copy + Owned, Output: Equal + Copy + O
 
 // The same as `remaining_suite`, for inputs that have `==` but can't be hashed. It may compare an
 // input with each of the model's, so it suits some thousands of them.
+//
+// An input that doesn't equal itself, such as a NaN, is never the model's. So the tests that have
+// one always come back.
 pub fn Model.remaining_suite_by_equality<Input: Equal + Copy + Owned, Output: Equal + Copy + Owned>(
   self,
   extra_states: Size,

@@ -5,7 +5,7 @@ import ./stepping { has_no_repeats }
 
 pub type Codebook<T: Equal + Owned, Values: Numbering<T> + Owned> {
   numbering: Values,
-  // The number for any value that doesn't equal itself, such as a NaN.
+  // The number that `numbers_of` gives any value that doesn't equal itself, such as a NaN.
   nan_number: Size?,
 }
 
@@ -45,7 +45,8 @@ fn Codebook.number_of(edit self, value: T) -> Size {
   number
 }
 
-// Returns none for a value that has no number, and doesn't give it one.
+// Returns none for a value that equals none of those so far, such as a NaN, and doesn't give it a
+// number.
 pub fn Codebook.known_number(self, value: T, guess: Size) -> Size? {
   claim if result is some(number) {
     @values().get(number) == value
@@ -53,7 +54,7 @@ pub fn Codebook.known_number(self, value: T, guess: Size) -> Size? {
     not @values().has(value)
   }
 
-  if value == value { @numbering.known_number(value, guess) } else { @nan_number }
+  if value == value { @numbering.known_number(value, guess) } else { none }
 }
 
 pub fn Codebook.numbered(self, number: Size) -> T {

@@ -137,11 +137,13 @@ fn sees_nan(inputs: [F64]) -> Model<F64, Bool> {
   explore_by_equality(0, inputs, (state, input) => (state, input.is_nan()))
 }
 
-test "a passed NaN is recognised if the model has just one" {
+test "a passed NaN is never recognised, however many the model has" {
   nan = F64.infinity() - F64.infinity()
   passed = sees_nan([1.0, nan, nan]).suite(0, 100).tests
   expect sees_nan([1.0]).remaining_suite_by_equality(0, 0, passed).tests.is_empty()
-  expect sees_nan([nan, 1.0]).remaining_suite_by_equality(0, 0, passed).tests.is_empty()
+
+  one = sees_nan([nan, 1.0]).remaining_suite_by_equality(0, 1, passed)
+  expect one.tests.map(case => case.expected) == [[true]]
 
   several = sees_nan([1.0, nan, nan]).remaining_suite_by_equality(0, 2, passed)
   expect several.tests.map(case => case.expected) == [[true], [true]]
