@@ -1,15 +1,16 @@
-// Refuses a 24-hour countdown timer, in no more time and memory than README.md gives for its limit.
-// The script is on its own because it reads the peak memory of its process.
+// Refuses timers, whose states are soon reached but take very long words to tell apart. That should
+// take no more time and memory than README.md gives for the limit.
 
 import conformance { Model, explore }
+import random
 import unix { Process }
 
 data WrongAnswer { max_steps: Size }
 data TooCostly { max_steps: Size, took: Duration, peak_bytes: Int }
 
-// README.md gives two seconds for 10 million steps. This leaves room for a slow or busy machine.
-const patience = 10s
-const bytes_per_step = 50
+// For each 10 million steps. The time is twice README.md's, to leave room for a slow machine.
+const allowed_time = 4s
+const allowed_bytes = 500_000_000
 
 // Its state is the seconds left. Input 0 is a tick, and input 1 adds five minutes.
 fn timer(longest: Int) -> Model<Int, Bool> {
@@ -18,25 +19,76 @@ fn timer(longest: Int) -> Model<Int, Bool> {
   })
 }
 
-fn fits(model: Model<Int, Bool>, max_steps: Size) -> Bool {
-  _ = model.suite(extra_states: 0, max_steps) catch _ { return false }
+// What the button does once the timer is running.
+type Press = adds | cancels | is_ignored
+
+// How it shows that it has run out.
+type Signal = rings_once | keeps_ringing | when_pressed
+
+// While it runs, the inputs take turns to be the tick, as `ticks` says. The other is the button.
+data Timer { longest: Int, jump: Int, ticks: List<Int>, press: Press, signal: Signal }
+
+// Its probes fit in 30 million steps, and its suite doesn't.
+fn Timer.draw(edit rng: random.Rng, press: Press, signal: Signal) -> Timer {
+  ticks = [0] + List.filled_by(rng.below(3), _ => rng.below(2))
+  jump = 6 * (21 + rng.below(4))
+  Timer { longest: 55_000 + rng.below(5000), jump, ticks, press, signal }
+}
+
+fn Timer.step(self, left: Int, is_running: Bool, input: Int) -> ((Int, Bool), Bool) {
+  if input == if is_running { @ticks[left % @ticks.size] } else { 0 } {
+    is_ringing = (@signal is :rings_once and left == 1) or (@signal is :keeps_ringing and left == 0)
+    return ((max(left - 1, 0), left > 1), is_ringing)
+  }
+
+  next = match if is_running { @press } else { Press.adds } {
+    :adds => (min(left + @jump, @longest), is_running)
+    :cancels => (0, false)
+    :is_ignored => (left, true)
+  }
+
+  (next, @signal is :when_pressed and left == 0)
+}
+
+fn fits(model: Model<Int, Bool>, extra_states: Size, max_steps: Size) -> Bool {
+  _ = model.suite(extra_states, max_steps) catch _ { return false }
   true
 }
 
+// The processor's time, which a busy machine adds little to, and the peak of memory.
+fn usage() -> (Duration, Int) {
+  :ok(user, system, peak_bytes) = Process.resource_usage() else panic("its own usage can be read")
+  (Duration.from_ms((user + system) / 1000), peak_bytes)
+}
+
+// The peak never falls, so the limits have to come in rising order.
+fn expect_cheap_refusal(name: Str, model: Model<Int, Bool>, extra_states: Size, millions: Size) {
+  max_steps = millions * 1_000_000
+  (began, _) = usage()
+  if fits(model, extra_states, max_steps) { fail WrongAnswer { max_steps } }
+  (ended, peak_bytes) = usage()
+  took = ended - began
+  Console.print("{name}, {millions} million steps: {took}, {peak_bytes / 1_000_000} MB")
+  if took > allowed_time * millions / 10 or peak_bytes > allowed_bytes * millions / 10 {
+    fail TooCostly { max_steps, took, peak_bytes }
+  }
+}
+
 fn main() {
-  if not fits(timer(600), 589_055) { fail WrongAnswer { max_steps: 589_055 } }
-  if fits(timer(600), 589_054) { fail WrongAnswer { max_steps: 589_054 } }
+  if not fits(timer(600), 0, 589_055) { fail WrongAnswer { max_steps: 589_055 } }
+  if fits(timer(600), 0, 589_054) { fail WrongAnswer { max_steps: 589_054 } }
+
+  var rng = random.new(1)
+  for press in Press.all {
+    for signal in Signal.all {
+      drawn = Timer.draw(edit rng, press, signal)
+      model = explore((0, false), [0, 1], (state, input) => drawn.step(state.0, state.1, input))
+      expect_cheap_refusal("{drawn}", model, 0, 30)
+    }
+  }
 
   day = timer(86_400)
-  for millions in [25, 30, 60] {
-    max_steps = millions * 1_000_000
-    began = Clock.monotonic()
-    if fits(day, max_steps) { fail WrongAnswer { max_steps } }
-    took = Clock.monotonic() - began
-    :ok(_, _, peak_bytes) = Process.resource_usage() else panic("a process can read its own usage")
-    Console.print("{millions} million steps: {took}, {peak_bytes / 1_000_000} MB")
-    if took > patience * millions / 10 or peak_bytes > bytes_per_step * max_steps {
-      fail TooCostly { max_steps, took, peak_bytes }
-    }
+  for (extra_states, millions) in [(0, 30), (0, 60), (1, 60)] {
+    expect_cheap_refusal("24 hours with {extra_states} extra", day, extra_states, millions)
   }
 }
