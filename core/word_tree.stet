@@ -13,6 +13,7 @@ data Node { parent: Size, input: Size, word_size: Size, is_leaf: Bool = true }
 // Nodes are numbered in the order that they were added.
 pub type WordTree {
   nodes: List<Node>,
+  // A child that comes straight after its parent isn't listed. Most do, if the words are long.
   children: Map<(Size, Size), Size>,
   // The sizes of the leaves' words, added up. Adding a word never lowers it.
   steps: Size,
@@ -32,7 +33,9 @@ pub type WordTree {
   claim every key, child in @children {
     root < child < @nodes.size and key == (@nodes[child].parent, @nodes[child].input)
   }
-  claim every at, node in @nodes { at == root or @children.get((node.parent, node.input)) == at }
+  claim every at, node in @nodes {
+    at == root or at == node.parent + 1 or @children.get((node.parent, node.input)) == at
+  }
   claim is_tree(@words)
   claim every at, node in @nodes {
     every other, word in @words {
@@ -160,11 +163,25 @@ pub fn WordTree.has(self, word: [Size]) -> Bool {
   for at, input in word {
     invariant node < @words.size and @words[node] == word[..at]
 
-    prove if @words.has(@words[node] + [input]) { @children.has((node, input)) }
-    node = @children.get((node, input)) else return false
+    node = @child(node, input) else return false
   }
 
   true
+}
+
+fn WordTree.child(self, parent: Size, input: Size) -> Size? {
+  require parent < @nodes.size
+
+  claim if result is some(child) {
+    root < child < @nodes.size and @nodes[child].parent == parent and @nodes[child].input == input
+  } else {
+    not @words.has(@words[parent] + [input])
+  }
+
+  if @nodes[parent].is_leaf { return none }
+  next = @nodes[parent + 1]
+  if next.parent == parent and next.input == input { return parent + 1 }
+  @children.get((parent, input))
 }
 
 // Returns the node for a node's word and one more input, adding it if it's new.
@@ -189,12 +206,11 @@ pub fn WordTree.add_input(edit self, parent: Size, input: Size) -> Size fails Fu
     }
   }
 
-  if @children.get((parent, input)) is some(child) { return child }
+  if @child(parent, input) is some(child) { return child }
 
   // The new leaf either lengthens a test or starts another.
   word_size = @nodes[parent].word_size + 1
   steps = @steps + if @nodes[parent].is_leaf { 1 } else { word_size }
-  prove not @words.has(@words[parent] + [input])
   prove every tests: List<Word> {
     if covers_all(tests, @words) and covers(tests, @words[parent] + [input]) {
       steps <= step_count(tests)
@@ -209,7 +225,7 @@ pub fn WordTree.add_input(edit self, parent: Size, input: Size) -> Size fails Fu
   @steps = steps
   @nodes[parent].is_leaf = false
   @nodes.push(Node { parent, input, word_size })
-  @children[(parent, input)] = child
+  if child != parent + 1 { @children[(parent, input)] = child }
   @words = proof_only(@words + [@words[parent] + [input]])
   child
 }
