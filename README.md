@@ -192,7 +192,7 @@ These are proved too:
 
 **Only tested,** on generated machines of up to 80 states and 8 inputs, and a few with thousands of states or more:
 - Exploring and generating end, and don't panic.
-- A suite or a refusal takes time in proportion to the limit, for locks, buttons and grids.
+- A suite or a refusal takes time in proportion to the limit, for locks, buttons and grids. Refusing a timer keeps to the time and memory that are given above.
 
 Smaller generated machines, or examples, test the rest: that no test is a prefix of another, that the inputs which reach a state, or tell two apart, are as few as they can be, that `max_states` is exact, that an input that's listed twice counts once, what happens to a NaN, `step_count`, and the messages.
 

@@ -36,19 +36,57 @@ pub spec fn Identifiers.separate_all(self, machine: Machine) -> Bool {
   }
 }
 
-// Whether the others are these with more words, or none.
+// Whether the others are these with more words, or more or longer prefixes, or none.
 pub spec fn Identifiers.are_start_of(self, others: Identifiers) -> Bool {
   @words.is_prefix_of(others.words)
     and @by_state.size == others.by_state.size
-    and every state, prefixes in @by_state { prefixes.is_prefix_of(others.by_state[state]) }
+    and every state, prefixes in @by_state {
+      prefixes.size <= others.by_state[state].size and every at, prefix in prefixes {
+        later = others.by_state[state][at]
+        prefix.word == later.word and prefix.size <= later.size
+      }
+    }
+}
+
+pub fn Identifiers.last_word(self) -> [Size] {
+  if @words.is_empty() { [] } else { @words[@words.size - 1] }
 }
 
 // The words that have been chosen so far. States that they leave alike form a group, and all name
 // one of them as its leader.
-data Search { identifiers: Identifiers, leaders: List<Size>, checkpoints: Checkpoints }
+data Search {
+  identifiers: Identifiers,
+  leaders: List<Size>,
+  // How much of the last word has been run, and where that takes each state.
+  done: Size,
+  reached: List<Size>,
+  checkpoints: Checkpoints,
+}
 
-// Where the search is after it has chosen `count` words, if it needs that many. No limit comes into
-// it.
+// What holds between one step of the search and the next.
+spec fn Search.is_for(self, machine: Machine) -> Bool {
+  @leaders.size == @identifiers.by_state.size == machine.size()
+    and @done <= @identifiers.last_word().size
+    and are_reached_by(machine, @identifiers.last_word()[..@done], @reached)
+    and @checkpoints.are_for(machine)
+    and @identifiers.end_by(@done)
+    and every a in 0..machine.size() {
+      every b in 0..machine.size() {
+        @leaders[a] == @leaders[b] or @identifiers.separate(machine, a, b)
+      }
+    }
+}
+
+// Whether each prefix is of an earlier word, or has at most `size` inputs of the last.
+spec fn Identifiers.end_by(self, size: Int) -> Bool {
+  every prefixes in @by_state {
+    every prefix in prefixes {
+      prefix.word < @words.size and (prefix.word < @words.size - 1 or prefix.size <= size)
+    }
+  }
+}
+
+// Where the search is after `count` steps, if it needs that many. No limit comes into it.
 spec fn search_after(machine: Machine, count: Int) -> Search? {
   decreases count
 
@@ -60,11 +98,10 @@ spec fn search_after(machine: Machine, count: Int) -> Search? {
   search = try search_after(machine, count - 1)
   if are_all_alone(search.leaders) { return none }
 
-  // `with_word` keeps the checkpoints right, and they're only tested here because it requires that.
-  if search.checkpoints.are_for(machine)
+  // Each step keeps the search right, and that's only tested here because the next requires it.
+  if search.is_for(machine)
       and Partition.of(machine) returns partition
-      and search.next_word(machine, partition) returns word
-      and search.with_word(machine, word) returns next {
+      and search.advanced(machine, partition) returns next {
     return next
   }
 
@@ -73,14 +110,22 @@ spec fn search_after(machine: Machine, count: Int) -> Search? {
 
 // Whether these are what the search ends with, if nothing cuts it short.
 pub spec fn Identifiers.are_chosen_for(self, machine: Machine) -> Bool {
-  search_after(machine, @words.size) is some(search)
+  any steps: AnyCount { @are_found_after(machine, steps.count) }
+}
+
+// An Int that's ranged over has only 64 bits, but this can be of any size.
+spec data AnyCount { count: Int }
+
+spec fn Identifiers.are_found_after(self, machine: Machine, count: Int) -> Bool {
+  count >= 0
+    and search_after(machine, count) is some(search)
     and are_all_alone(search.leaders)
     and search.identifiers == self
 }
 
 // Returns none as soon as it would take more than `max_steps` steps to run the words, or when those
-// so far `are_too_many`. That's first asked once their tree has more than `trial_size` nodes, and
-// again each time that it doubles.
+// so far `are_too_many`. That's first asked once more than `trial_size` nodes of their tree have
+// been run from every state, even partway through a word, and again each time that this doubles.
 pub fn identify(
   machine: Machine,
   max_steps: Size,
@@ -105,71 +150,120 @@ pub fn identify(
 
   partition = Partition.of(machine)
   var search = Search.new(machine), tree = WordTree.new(max_steps), next_trial: Int = trial_size
+  spec var count = 0
   while not are_all_alone(search.leaders) {
-    invariant every a in 0..search.leaders.size {
-      every b in 0..search.leaders.size {
-        search.leaders[a] == search.leaders[b] or search.identifiers.separate(machine, a, b)
-      }
-    }
-
-    invariant search.leaders.size == machine.size() and search.checkpoints.are_for(machine)
-    invariant identical(search_after(machine, search.identifiers.words.size), some(search))
+    invariant search.is_for(machine)
+    invariant count >= 0 and identical(search_after(machine, count), some(search))
     invariant every tests: List<Word> {
       if covers_all(tests, search.identifiers.words) and step_count(tests) <= max_steps {
         tree.fits_in(tests)
       }
     }
 
-    word = search.next_word(machine, partition)
-    prove every chosen: Identifiers {
-      if chosen.are_chosen_for(machine) {
-        (search.identifiers.words + [word]).is_prefix_of(chosen.words)
-          and search.identifiers.are_start_of(chosen)
-      }
-    } by {
-      search_goes_on(machine, search.identifiers.words.size, chosen.words.size)
-    }
-
-    if tree.node_count() > next_trial {
+    proof search_leads_to_choice(machine, count, search)
+    run_count = tree.node_count() - search.inputs_left()
+    if run_count > next_trial {
       if are_too_many(search.identifiers) { return none }
-      next_trial = tree.node_count() * 2
+      next_trial = run_count * 2
     }
 
-    tree.add_suffix(root, word) catch _ { return none }
-    search = search.with_word(machine, word)
+    is_new_word = search.inputs_left() == 0
+    search = search.advanced(machine, partition)
+    spec count += 1
+    if is_new_word {
+      proof search_leads_to_choice(machine, count, search)
+      tree.add_suffix(root, search.identifiers.last_word()) catch _ { return none }
+    }
   }
 
+  spec steps = AnyCount { count }
+  prove search.identifiers.are_found_after(machine, steps.count)
   search.identifiers
 }
 
 fn Search.new(machine: Machine) -> Search {
+  claim result.is_for(machine) and result.identifiers.words.is_empty()
+
   Search {
     identifiers: Identifiers { words: [], by_state: List.filled(machine.size(), List<Prefix>()) },
     leaders: List.filled(machine.size(), Size(0)),
+    done: 0,
+    reached: List.filled_by(machine.size(), state => Size(state)),
     checkpoints: Checkpoints.new(),
   }
 }
 
-// Each word is for the two states that are hardest to tell apart, of those that the earlier words
-// leave alike. Such a word tends to settle many easier pairs too, which keeps W small.
-fn Search.next_word(self, machine: Machine, partition: Partition) -> Word {
-  (one, other) = hardest_pair(partition, @leaders) else panic("some group has two states")
-  partition.separating_word(machine, one, other)
-}
+fn Search.inputs_left(self) -> Int { @identifiers.last_word().size - @done }
 
-fn Search.with_word(take self, machine: Machine, take word: Word) -> Search {
-  proved require @checkpoints.are_for(machine)
+// Runs the last word's next input, or if it has none left, chooses another word.
+fn Search.advanced(take self, machine: Machine, partition: Partition) -> Search {
+  proved require @is_for(machine)
 
-  claim result.identifiers.words == @identifiers.words + [word]
-  claim @identifiers.are_start_of(result.identifiers) and result.checkpoints.are_for(machine)
+  claim result.is_for(machine) and @identifiers.are_start_of(result.identifiers)
+  claim result.identifiers.words.size == @identifiers.words.size + Int(@inputs_left() == 0)
 
   var search = take self
-  needed = split_by_word(machine, word, edit search.leaders, edit search.checkpoints)
-  search.identifiers.add(machine, word, needed)
+  if search.inputs_left() == 0 {
+    search.choose_word(machine, partition)
+  } else {
+    search.run_input(machine)
+  }
+
   search
 }
 
-// A search that isn't over after `count` words keeps them and its next one until it ends.
+// Each word is for the two states that are hardest to tell apart, of those that the earlier words
+// leave alike. Such a word tends to settle many easier pairs too, which keeps W small.
+fn Search.choose_word(edit self, machine: Machine, partition: Partition) {
+  proved require @is_for(machine)
+
+  claim @is_for(machine) and (old @identifiers).are_start_of(@identifiers)
+  claim @identifiers.words.size == old @identifiers.words.size + 1
+
+  (one, other) = hardest_pair(partition, @leaders) else panic("some group has two states")
+  word = partition.separating_word(machine, one, other)
+
+  // What an earlier word has already run can't split a group again.
+  (@done, @reached) = @checkpoints.latest(machine, word)
+  @identifiers.words.push(word)
+}
+
+// Gives every state the last word's next input, and splits the groups by their outputs.
+fn Search.run_input(edit self, machine: Machine) {
+  proved require @is_for(machine) and @inputs_left() > 0
+
+  claim @is_for(machine) and (old @identifiers).are_start_of(@identifiers)
+  claim @identifiers.words == old @identifiers.words
+
+  word = @identifiers.last_word()
+  transitions = @reached.map(state => machine.rows[state][word[@done]])
+  prove every state, transition in transitions {
+    transition.output == machine.outputs(state, word)[@done]
+  } by {
+    output_at(machine, state, word, @done)
+  }
+
+  @done += 1
+  @reached = transitions.map(transition => transition.target)
+  @checkpoints.note(machine, word[..@done], @reached)
+  was_split = split_by_outputs(transitions.map(transition => transition.output), edit @leaders)
+  @identifiers.lengthen(machine, was_split, @done)
+}
+
+// Whatever a search ends with has all that it had after `count` steps.
+proof fn search_leads_to_choice(machine: Machine, count: Int, search: Search) {
+  require count >= 0, identical(search_after(machine, count), some(search))
+
+  claim every chosen: Identifiers {
+    every later: AnyCount {
+      if chosen.are_found_after(machine, later.count) { search.identifiers.are_start_of(chosen) }
+    }
+  } by {
+    search_goes_on(machine, count, later.count)
+  }
+}
+
+// A search that isn't over after `count` steps keeps what it has until it ends.
 proof fn search_goes_on(machine: Machine, count: Int, later: Int) {
   require count >= 0,
     later >= 0,
@@ -181,13 +275,8 @@ proof fn search_goes_on(machine: Machine, count: Int, later: Int) {
       and search_after(machine, later) is some(end) {
     if later < count {
       not are_all_alone(end.leaders)
-    } else if later > count {
-      partition = Partition.of(machine)
-      (search.identifiers.words + [search.next_word(machine, partition)]).is_prefix_of(
-        end.identifiers.words
-      ) and search.identifiers.are_start_of(end.identifiers)
     } else {
-      true
+      search.identifiers.are_start_of(end.identifiers)
     }
   }
 
@@ -200,32 +289,44 @@ pub proof fn only_one_choice(machine: Machine, one: Identifiers, other: Identifi
 
   claim one == other
 
-  search_goes_on(machine, one.words.size, other.words.size)
-  search_goes_on(machine, other.words.size, one.words.size)
+  prove every a: AnyCount {
+    every b: AnyCount {
+      if one.are_found_after(machine, a.count) and other.are_found_after(machine, b.count) {
+        a == b
+      }
+    }
+  } by {
+    search_goes_on(machine, a.count, b.count)
+    search_goes_on(machine, b.count, a.count)
+  }
 }
 
 fn are_all_alone(leaders: [Size]) -> Bool {
   every state, leader in leaders { leader == state }
 }
 
-// Adds a word to W, and gives each state as much of it as that state needs.
-fn Identifiers.add(edit self, machine: Machine, take word: Word, needed: [Size]) {
-  require needed.size == @by_state.size
+// A state needs a word up to the last input that split its group. So each that was just split now
+// needs this much of the last word.
+fn Identifiers.lengthen(edit self, machine: Machine, was_split: [Bool], size: Size) {
+  require was_split.size == @by_state.size and @words.size > 0
+  proved require size <= @last_word().size and @end_by(size)
 
-  claim (old self).are_start_of(self) and @words == old @words + [old word]
-  claim every a in 0..needed.size {
-    every b in 0..needed.size {
-      if (old self).separate(machine, a, b) or machine.differ_within(a, b, old word, needed[a]) {
+  claim (old self).are_start_of(self) and @words == old @words and @end_by(size)
+  claim every a in 0..was_split.size {
+    every b in 0..was_split.size {
+      if (old self).separate(machine, a, b)
+          or (was_split[a] and machine.differ_within(a, b, @last_word(), size)) {
         @separate(machine, a, b)
       }
     }
   }
 
-  for state, size in needed {
-    if size > 0 { @by_state[state].push(Prefix { word: @words.size, size }) }
+  needed = Prefix { word: @words.size - 1, size }
+  for state, edit prefixes in @by_state {
+    if not was_split[state] { continue }
+    if prefixes.last()?.word == needed.word { _ = prefixes.pop() }
+    prefixes.push(needed)
   }
-
-  @words.push(word)
 }
 
 // Returns the two states of a group that the partition parted last, or none if every state is
@@ -240,65 +341,6 @@ fn hardest_pair(partition: Partition, leaders: [Size]) -> (Size, Size)? {
   }
 
   hardest
-}
-
-// Runs the word from every state, and splits the groups by their outputs. Returns how much of the
-// word each state needs: up to the last input that split its group.
-fn split_by_word(
-  machine: Machine,
-  word: [Size],
-  edit leaders: List<Size>,
-  edit checkpoints: Checkpoints,
-) -> List<Size> {
-  require leaders.size == machine.size()
-  proved require checkpoints.are_for(machine)
-
-  claim result.size == machine.size() and leaders.size == machine.size()
-  claim checkpoints.are_for(machine)
-  claim explains_splits(machine, word, result, old leaders, leaders)
-
-  var needed = List.filled(machine.size(), Size(0))
-
-  // What an earlier word has already run can't split a group again.
-  (done, resumed) = checkpoints.latest(machine, word)
-  var reached = resumed
-  for at in done..word.size {
-    invariant are_reached_by(machine, word[..at], reached) and checkpoints.are_for(machine)
-    invariant every size in needed { size <= at }
-    invariant explains_splits(machine, word, needed, old leaders, leaders)
-
-    transitions = reached.map(state => machine.rows[state][word[at]])
-    prove every state, transition in transitions {
-      transition.output == machine.outputs(state, word)[at]
-    } by {
-      output_at(machine, state, word, at)
-    }
-
-    reached = transitions.map(transition => transition.target)
-    checkpoints.note(machine, word[..at + 1], reached)
-    was_split = split_by_outputs(transitions.map(transition => transition.output), edit leaders)
-    needed =
-      List.filled_by(needed.size, state => if was_split[state] { at + 1 } else { needed[state] })
-  }
-
-  needed
-}
-
-// Whether all the states that were split up differ within what each of them needs of the word.
-spec fn explains_splits(
-  machine: Machine,
-  word: [Size],
-  needed: [Size],
-  before: [Size],
-  after: [Size],
-) -> Bool {
-  needed.size == before.size == after.size and every a in 0..before.size {
-    every b in 0..before.size {
-      if before[a] == before[b] and after[a] != after[b] {
-        machine.differ_within(a, b, word, needed[a])
-      }
-    }
-  }
 }
 
 // Splits each group whose states have different outputs. Returns whether each state's group did.

@@ -59,6 +59,11 @@ test "the search is only given up for its words so far once their tree passes th
   expect identify(button(70), 10_000, 137, _ => true) == identify_within(button(70), 10_000)
 }
 
+test "the search can be given up partway through its first word" {
+  needs_ten = Prefix { word: 0, size: 10 }
+  expect identify(counter(70), 10_000, 10, so_far => so_far.by_state[0] == [needs_ten]) is none
+}
+
 test "a machine with one state needs no words" {
   expect identify_within(counter(1), 0) == Identifiers { words: [], by_state: [[]] }
 }

@@ -159,14 +159,23 @@ pub fn WordTree.step_count(self) -> Size {
 pub fn WordTree.has(self, word: [Size]) -> Bool {
   claim result == @words.has(word)
 
-  var node: Size = root
-  for at, input in word {
-    invariant node < @words.size and @words[node] == word[..at]
+  @find_after(root, word) is not none
+}
 
-    node = @child(node, input) else return false
+// Returns the node for a node's word followed by the suffix, if there is one.
+pub fn WordTree.find_after(self, node: Size, suffix: [Size]) -> Size? {
+  require node < @nodes.size
+
+  claim (result is not none) == @words.has(@words[node] + suffix)
+
+  var last = node
+  for at, input in suffix {
+    invariant last < @words.size and @words[last] == @words[node] + suffix[..at]
+
+    last = try @child(last, input)
   }
 
-  true
+  last
 }
 
 fn WordTree.child(self, parent: Size, input: Size) -> Size? {

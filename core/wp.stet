@@ -14,6 +14,7 @@ import ./covering {
 }
 import ./identifiers { Identifiers, identify, only_one_choice }
 import ./machine { AnyWord, Machine, Word, runs_in_two_parts, same_outputs_in_parts, start_state }
+import ./period { period_of }
 import ./routes { Routes, lead_apart }
 import ./word_order { longest_among, with_graft, with_suffixes }
 import ./word_tree { Full, WordTree, root }
@@ -67,7 +68,7 @@ pub fn generate(machine: Machine, extra_states: Size, max_steps: Size) -> List<W
   // probes are known to fit. It's also given up once it's too large to follow each branch of the
   // shortest words, since each of its words will need a test of its own there.
   //
-  // Each node of W's tree is run from every state. Once that work passes the limit, the words so
+  // Each node of W's tree is run from every state. Once that work passes the limit, the checks so
   // far are tried on a copy of the tree, since they may already be too many.
   spec probe_words = tree.words
   proof early_checks_are_run(method, probes, probe_words)
@@ -222,9 +223,48 @@ fn trial_failure(
     }
   }
 
-  var trial = copy tree
-  check_states(probes, identifiers, extra_states, edit trial) catch full { return full }
+  try_checks(probes, identifiers, extra_states, tree) catch full { return full }
   none
+}
+
+// Adds the checks so far to a copy of the probes' tree.
+//
+// Only the start of the last word may have been run, so there may not be time to walk all of it
+// after every probe. But it's either a new test there, which counts towards the limit, or it
+// repeats some inputs that lead on to another inner probe. The test that follows that probe then
+// runs both.
+fn try_checks(probes: [Probe], identifiers: Identifiers, extra_states: Size, tree: WordTree)
+    fails Full {
+  proved require 0 < probes.size <= tree.words.size and probes[root].further == 0
+
+  claim every tests: List<Word> {
+    if tree.fits_in(tests) and run_checks(tests, identifiers, extra_states, probes, tree.words) {
+      succeeds
+    }
+  }
+
+  last_word = identifiers.words.last() else return
+  earlier = WordTree.of(identifiers.words[..identifiers.words.size - 1], tree.max_steps)
+  repeated = last_word[..period_of(last_word)]
+  var trial = copy tree
+  for node, probe in probes {
+    invariant trial.grew_from(tree)
+    invariant every tests: List<Word> {
+      if tree.fits_in(tests) and run_checks(tests, identifiers, extra_states, probes, tree.words) {
+        trial.fits_in(tests)
+      }
+    }
+
+    if probe.further <= extra_states {
+      proof starts_of_checks_are_run(tree.words[node], identifiers.words, earlier.words)
+      trial.graft(node, earlier)
+      is_run_later =
+        tree.find_after(node, repeated) is some(later) and probes[later].further <= extra_states
+      if not is_run_later { trial.add_suffix(node, last_word) }
+    } else {
+      add_prefixes(identifiers, probe.state, node, edit trial)
+    }
+  }
 }
 
 fn check_states(probes: [Probe], identifiers: Identifiers, extra_states: Size, edit tree: WordTree)

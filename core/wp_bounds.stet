@@ -28,6 +28,14 @@ spec fn run_after(tests: [Word], word: [Size], suffixes: [Word]) -> Bool {
   every suffix in suffixes { covers(tests, word + suffix) }
 }
 
+proof fn starts_of_checks_are_run(word: [Size], suffixes: [Word], starts: [Word]) {
+  require covers_all(suffixes, starts), suffixes.size > 0
+
+  claim every tests: List<Word> {
+    if run_after(tests, word, suffixes) { run_after(tests, word, starts) }
+  }
+}
+
 proof fn starts_are_run(method: Method) {
   claim every tests: List<Word> {
     if method.is_probed_by(tests) { covers_all(tests, method.starts) }
