@@ -6,6 +6,13 @@ import ./machine { Machine, Word }
 // Only words whose sizes are multiples of this are kept, which costs a few steps and saves memory.
 const spacing = 16
 
+// Long words are kept further apart, or else memory would grow with the square of the states.
+fn is_kept(size: Size) -> Bool {
+  var gap = spacing
+  while gap * 256 < size { gap *= 2 }
+  size % gap == 0
+}
+
 pub type Checkpoints { reached_by: Map<Word, List<Size>> }
 
 // Whether `reached` has where the word takes each state.
@@ -26,7 +33,7 @@ pub fn Checkpoints.note(edit self, machine: Machine, word: [Size], reached: [Siz
   claim @are_for(machine)
 
   // With one input, W has one word. Its checkpoints would go unused, and dwarf the suite.
-  if machine.input_count > 1 and word.size % spacing == 0 { @reached_by[word] = copy reached }
+  if machine.input_count > 1 and is_kept(word.size) { @reached_by[word] = copy reached }
 }
 
 // Returns the size of the word's longest prefix that was kept, and where that takes each state.
@@ -37,7 +44,7 @@ pub fn Checkpoints.latest(self, machine: Machine, word: [Size]) -> (Size, List<S
 
   for count in reverse 0..word.size / spacing {
     size = (count + 1) * spacing
-    if @reached_by.get(word[..size]) is some(reached) { return (size, reached) }
+    if is_kept(size) and @reached_by.get(word[..size]) is some(reached) { return (size, reached) }
   }
 
   (0, List.filled_by(machine.size(), state => Size(state)))
