@@ -1,6 +1,7 @@
 // Follows up runs that leave very many suspects, most of which behave like some other.
 
 import conformance { Explanation, Suite, Test, explore }
+import random
 import unix { Process }
 
 data WrongAnswer { about: Text }
@@ -12,50 +13,99 @@ fn time_used() -> Duration {
   Duration.from_ms((user + system) / 1000)
 }
 
-fn timed_follow_up(
-  name: Str,
-  explanation: Explanation<Int, Int>,
-  allowed: Duration,
-) -> Suite<Int, Int> {
-  began = time_used()
-  more = explanation.follow_up(max_steps: 1_000_000)
-  took = time_used() - began
-  Console.print(
-    "{name}: {more.tests.size} tests, {more.step_count()} steps, in {took} of {allowed}"
-  )
-  if took > allowed { fail TooSlow { about: name, took, allowed } }
-  more
-}
-
 fn suspect_count(explanation: Explanation<Int, Int>) -> Size {
   if explanation is :faulty(diagnosis) { diagnosis.suspects.size } else { 0 }
 }
 
-// Inputs 0 and 1 add that bit and give 3, and input 2 removes the oldest and gives it. Each gives 2
-// if it can't.
-fn queue(bits: List<Int>, input: Int, capacity: Size) -> (List<Int>, Int) {
-  if input < 2 {
-    return if bits.size == capacity { (bits, 2) } else { (bits + [input], 3) }
-  }
-
-  oldest = bits.first() else return (bits, 2)
-  (copy bits[1..], oldest)
+// README.md says that a follow-up runs each of its tests on each suspect. This allows several times
+// as long as that, and `besides` for all else.
+fn prompt_follow_up(
+  name: Str,
+  explanation: Explanation<Int, Int>,
+  besides: Duration,
+) -> Suite<Int, Int> {
+  began = time_used()
+  more = explanation.follow_up(max_steps: 10_000_000)
+  took = time_used() - began
+  (suspects, steps) = (suspect_count(explanation), more.step_count())
+  allowed = besides + 1us * suspects * steps / 5
+  Console.print("{name}: {suspects} suspects, {steps} steps, in {took} of {allowed}")
+  if took > allowed { fail TooSlow { about: name, took, allowed } }
+  more
 }
 
-// One test fills the queue and removes a bit, which comes back wrong.
+// Which bit a store gives up.
+type Order = oldest | newest
+
+// What it does with a bit that it has no room for.
+type Overflow = refuses | drops_oldest
+
+data Store { capacity: Size, order: Order, overflow: Overflow }
+
+// Inputs 0 and 1 add that bit and give 3, and input 2 removes one and gives it. Each gives 2 if the
+// store is too full or too empty.
+fn Store.step(self, bits: List<Int>, input: Int) -> (List<Int>, Int) {
+  if input < 2 {
+    if bits.size < @capacity { return (bits + [input], 3) }
+    return (if @overflow is :refuses { bits } else { bits[1..] + [input] }, 2)
+  }
+
+  if bits.is_empty() { return (bits, 2) }
+  match @order {
+    :oldest => (copy bits[1..], bits[0])
+    :newest => (copy bits[..bits.size - 1], bits[bits.size - 1])
+  }
+}
+
+// Explains one test, whose last output is the wrong bit.
+fn Store.explain(self, inputs: [Int]) -> Explanation<Int, Int> {
+  model = explore(List<Int>(), [0, 1, 2], (bits, input) => @step(bits, input))
+  expected = model.run(inputs) else panic("these are the store's inputs")
+  var outputs = copy expected
+  outputs[outputs.size - 1] ^= 1
+  model.explain(Suite { tests: [Test { inputs: copy inputs, expected }] }, [outputs])
+}
+
 fn check_queue(capacity: Size, expected_count: Size) {
   name = "a queue of {capacity} bits"
-  model = explore(List<Int>(), [0, 1, 2], (bits, input) => queue(bits, input, capacity))
-  inputs = List.filled_by(capacity, at => at % 2) + [2]
-  suite = Suite<Int, Int> { tests: [Test { inputs, expected: List.filled(capacity, 3) + [0] }] }
-  explanation = model.explain(suite, [List.filled(capacity, 3) + [1]])
-  more = timed_follow_up(name, explanation, 4s)
-  if suspect_count(explanation) != expected_count or not (0 < more.tests.size < 100) {
+  queue = Store { capacity, order: :oldest, overflow: :refuses }
+  explanation = queue.explain(List.filled_by(capacity, at => at % 2) + [2])
+  more = prompt_follow_up(name, explanation, besides: 1s)
+  if suspect_count(explanation) != expected_count or not (0 < more.step_count() < 500) {
     fail WrongAnswer { about: name }
   }
 }
 
+// The test nearly fills the store, or overfills it, and then removes a few bits.
+fn check_drawn_store(seed: Int) {
+  var rng = random.new(seed)
+  store = Store {
+    capacity: 12 + rng.below(3),
+    order: Order.all[rng.below(2)],
+    overflow: Overflow.all[rng.below(2)],
+  }
+
+  added = List.filled_by(store.capacity - 1 + rng.below(3), _ => rng.below(2))
+  inputs = added + List.filled(1 + rng.below(3), 2)
+  _ = prompt_follow_up("{store}, {inputs}", store.explain(inputs), besides: 1s)
+}
+
+// It counts up or down, and says when it's at one end. Its one test gets a wrong output at once.
+fn check_drawn_counter(seed: Int) {
+  var rng = random.new(seed)
+  (size, up) = (2000 + rng.below(2000), rng.below(2))
+  end = rng.below(2) * size
+  model = explore(0, [0, 1], (count, input) => {
+    ((count + if input == up { 1 } else { -1 }).clamp(0, size), Int(count == end))
+  })
+
+  suite = Suite<Int, Int> { tests: [Test { inputs: [up], expected: [Int(end == 0)] }] }
+  _ = prompt_follow_up("{size} counts that end at {end}", model.explain(suite, [[2]]), besides: 1s)
+}
+
 fn main() {
+  for seed in 0..16 { check_drawn_store(seed) }
+  for seed in 0..8 { check_drawn_counter(seed) }
   check_queue(12, 16_375)
   check_queue(13, 32_758)
 }
