@@ -5,6 +5,8 @@ import ./machine { Machine, Transition, start_state }
 // In this state, this input gives this output.
 pub data Site { state: Size, input: Size, output: Size }
 
+pub fn Site.is_at(self, state: Size, input: Size) -> Bool { @state == state and @input == input }
+
 pub data Change { site: Site, target: Size }
 
 pub fn Change.is_for(self, machine: Machine) -> Bool {
@@ -39,7 +41,7 @@ pub spec fn Change.on(self, machine: Machine) -> Machine {
 pub fn Change.step(self, machine: Machine, state: Size, input: Size) -> Transition {
   claim if @is_for(machine) { result == @on(machine).transition(state, input) }
 
-  if state == @site.state and input == @site.input {
+  if @site.is_at(state, input) {
     Transition { target: @target, output: @site.output }
   } else {
     machine.rows[state][input]

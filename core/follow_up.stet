@@ -1,8 +1,9 @@
 // Chooses tests that tell suspects apart.
 
 import ./changes { Change }
+import ./comparer { Comparer }
 import ./covering { covers_all }
-import ./likeness { like_targets, telling_word }
+import ./likeness { like_targets }
 import ./machine { Machine, Word, same_outputs_in_parts, start_state }
 import ./word_tree { Full, WordTree, root }
 
@@ -24,23 +25,31 @@ pub fn telling_words(machine: Machine, suspects: [Change], max_steps: Size) -> L
   }
 
   var tree = WordTree.new(max_steps), rivals = suspects.map(change => Rival { change, group: 0 })
+  var comparer = Comparer.new()
   while first_tie(rivals) is some((kept, tied)) {
     // No behaviour is lost, and only the words so far have put rivals in different groups.
     invariant stand_for(rivals, machine, suspects) and are_grouped_by(rivals, machine, tree.words)
+    invariant comparer.is_for(machine)
 
     (one, other) = (rivals[kept].change, rivals[tied].change)
     spec earlier = rivals
-    if telling_word(machine, one, other) is some(word) {
+    if comparer.parting_word(machine, one, other) is some(word) {
       spec earlier_words = tree.words
       tree.add_suffix(root, word)
       rivals = split_by(machine, word, rivals)
       proof split_keeps_grouping(earlier, rivals, machine, earlier_words, tree.words, word)
     } else {
       // They behave alike, so one can stand for the other, and for all that are like the other.
-      is_like = like_targets(machine, other)
-      rivals.retain(rival => {
-        rival.change == one or rival.change.site != other.site or not is_like[rival.change.target]
-      })
+      // Finding those goes through the whole machine, so it waits until comparing has done as much.
+      _ = rivals.remove(tied)
+      if comparer.work > machine.size() * machine.input_count {
+        is_like = like_targets(machine, other)
+        rivals.retain(rival => {
+          rival.change == one or rival.change.site != other.site or not is_like[rival.change.target]
+        })
+
+        comparer.work = 0
+      }
 
       prove every suspect in suspects { has_likeness(rivals, machine, suspect) } by {
         likeness_is_kept(earlier, rivals, machine, earlier[kept], other, suspect)
