@@ -1,6 +1,6 @@
 // Machines that differ from a model in one transition.
 
-import ./machine { Machine, Transition, start_state }
+import ./machine { Machine, Transition }
 
 // In this state, this input gives this output.
 pub data Site { state: Size, input: Size, output: Size }
@@ -56,16 +56,17 @@ pub fn Change.applied_to(self, machine: Machine) -> Machine {
   Machine { input_count: machine.input_count, rows }
 }
 
-// The outputs that the changed machine gives from its start.
-pub fn Change.run(self, machine: Machine, word: [Size]) -> List<Size> {
+// The outputs that the changed machine gives from a state, which it leaves where the word ends.
+pub fn Change.run(self, machine: Machine, edit state: Size, word: [Size]) -> List<Size> {
   proved require @is_for(machine)
 
-  claim result == @on(machine).outputs(start_state, word)
+  claim result == @on(machine).outputs(old state, word)
+  claim state == @on(machine).state_after(old state, word)
 
-  var state: Size = start_state, outputs = List<Size>()
+  var outputs = List<Size>()
   for at, input in word {
-    invariant state == @on(machine).state_after(start_state, word[..at])
-      and outputs == @on(machine).outputs(start_state, word[..at])
+    invariant state == @on(machine).state_after(old state, word[..at])
+      and outputs == @on(machine).outputs(old state, word[..at])
 
     transition = @step(machine, state, input)
     outputs.push(transition.output)

@@ -4,11 +4,12 @@ import ./changes { Change }
 import ./comparer { Comparer }
 import ./covering { covers_all }
 import ./likeness { like_targets }
-import ./machine { Machine, Word, same_outputs_in_parts, start_state }
+import ./machine { Machine, Word, runs_in_two_parts, same_outputs_in_parts, start_state }
 import ./word_tree { Full, WordTree, root }
 
-// Suspects share a group until some word gets different outputs from them.
-data Rival { change: Change, group: Size }
+// Suspects share a group until some word gets different outputs from them. `state` is where the
+// last word left the changed machine.
+data Rival { change: Change, group: Size = 0, state: Size = start_state }
 
 // Each word splits a group, so there are fewer words than suspects.
 pub fn telling_words(machine: Machine, suspects: [Change], max_steps: Size) -> List<Word>
@@ -24,20 +25,21 @@ pub fn telling_words(machine: Machine, suspects: [Change], max_steps: Size) -> L
     }
   }
 
-  var tree = WordTree.new(max_steps), rivals = suspects.map(change => Rival { change, group: 0 })
-  var comparer = Comparer.new()
+  var tree = WordTree.new(max_steps), rivals = suspects.map(change => Rival { change })
+  var comparer = Comparer.new(), last_word = Word()
   while first_tie(rivals) is some((kept, tied)) {
     // No behaviour is lost, and only the words so far have put rivals in different groups.
     invariant stand_for(rivals, machine, suspects) and are_grouped_by(rivals, machine, tree.words)
-    invariant comparer.is_for(machine)
+    invariant comparer.is_for(machine) and have_run(rivals, machine, last_word)
 
     (one, other) = (rivals[kept].change, rivals[tied].change)
     spec earlier = rivals
     if comparer.parting_word(machine, one, other) is some(word) {
       spec earlier_words = tree.words
       tree.add_suffix(root, word)
-      rivals = split_by(machine, word, rivals)
+      rivals = split_by(machine, word, last_word, rivals)
       proof split_keeps_grouping(earlier, rivals, machine, earlier_words, tree.words, word)
+      last_word = word
     } else {
       // They behave alike, so one can stand for the other, and for all that are like the other.
       // Finding those goes through the whole machine, so it waits until comparing has done as much.
@@ -86,21 +88,31 @@ fn first_tie(rivals: [Rival]) -> (Size, Size)? {
 }
 
 // A word is tried on every group, since it often settles many more than the two that it was for.
-fn split_by(machine: Machine, word: [Size], rivals: [Rival]) -> List<Rival> {
+//
+// One test can grow an input at a time, and part one suspect with each. So a word that carries on
+// the last is only run from where that ended.
+fn split_by(machine: Machine, word: [Size], last_word: [Size], rivals: [Rival]) -> List<Rival> {
   proved require every rival in rivals { rival.change.is_for(machine) }
+  proved require have_run(rivals, machine, last_word)
 
-  claim is_split(rivals, result, machine, word)
+  claim is_split(rivals, result, machine, word) and have_run(result, machine, word)
 
+  done = if word.first_items(last_word.size) == last_word { last_word.size } else { 0 }
   var groups = Map<(Size, List<Size>), Size>(), split = List<Rival>()
   for at, rival in rivals {
-    invariant split.size == at and every done, earlier in split {
-      earlier.change == rivals[done].change
-        and groups.get((rivals[done].group, earlier.change.on(machine).outputs(start_state, word)))
-          == earlier.group
-    }
+    invariant split.size == at
+      and have_run(split, machine, word)
+      and every before, earlier in split {
+        outputs = earlier.change.on(machine).outputs(start_state, word)
+        earlier.change == rivals[before].change
+          and groups.get((rivals[before].group, outputs[done..])) == earlier.group
+      }
 
-    group = groups.get_or_insert((rival.group, rival.change.run(machine, word)), at)
-    split.push(Rival { ..rival, group })
+    var state: Size = if done > 0 { rival.state } else { start_state }
+    outputs = rival.change.run(machine, edit state, word[done..])
+    proof runs_in_two_parts(rival.change.on(machine), start_state, word[..done], word[done..])
+    group = groups.get_or_insert((rival.group, outputs), at)
+    split.push(Rival { ..rival, group, state })
   }
 
   split
@@ -109,6 +121,12 @@ fn split_by(machine: Machine, word: [Size], rivals: [Rival]) -> List<Rival> {
 // Whether one of the words gets different outputs from the two changed machines.
 pub spec fn tell_apart(words: [Word], machine: Machine, one: Change, other: Change) -> Bool {
   any word in words { not one.on(machine).agrees_on(other.on(machine), word) }
+}
+
+spec fn have_run(rivals: [Rival], machine: Machine, word: [Size]) -> Bool {
+  every rival in rivals {
+    rival.state == rival.change.on(machine).state_after(start_state, word)
+  }
 }
 
 // Whether each suspect behaves like one of the rivals.
