@@ -103,7 +103,25 @@ fn check_drawn_counter(seed: Int) {
   _ = prompt_follow_up("{size} counts that end at {end}", model.explain(suite, [[2]]), besides: 1s)
 }
 
+// It only shows where it is as it wraps round.
+fn tick(state: Int, size: Int) -> (Int, Int) { ((state + 1) % size, Int(state == size - 1)) }
+
+// The clock never fires, and so its suspects all behave alike.
+fn check_clock(size: Int, expected_count: Size) {
+  name = "a clock of {size} ticks"
+  model = explore(0, [0], (state, _) => tick(state, size))
+  suite = model.suite(extra_states: 0, max_steps: 10_000_000)
+  began = time_used()
+  explanation = model.explain(suite, suite.tests.map(case => case.inputs.map(_ => 0)))
+  more = prompt_follow_up(name, explanation, besides: time_used() - began)
+  if suspect_count(explanation) != expected_count or not more.tests.is_empty() {
+    fail WrongAnswer { about: name }
+  }
+}
+
 fn main() {
+  check_clock(1800, 1_620_900)
+  check_clock(3600, 6_481_800)
   for seed in 0..16 { check_drawn_store(seed) }
   for seed in 0..8 { check_drawn_counter(seed) }
   check_queue(12, 16_375)
