@@ -103,25 +103,61 @@ fn check_drawn_counter(seed: Int) {
   _ = prompt_follow_up("{size} counts that end at {end}", model.explain(suite, [[2]]), besides: 1s)
 }
 
-// It only shows where it is as it wraps round.
-fn tick(state: Int, size: Int) -> (Int, Int) { ((state + 1) % size, Int(state == size - 1)) }
+// Input 0 ticks. It shows its count of ticks modulo `dial`, and fires as it wraps round. Any input
+// 1 waits, and any input 2 starts again.
+data Ticker { size: Int, dial: Int = 1, input_count: Size = 1 }
 
-// The clock never fires, and so its suspects all behave alike.
-fn check_clock(size: Int, expected_count: Size) {
-  name = "a clock of {size} ticks"
-  model = explore(0, [0], (state, _) => tick(state, size))
-  suite = model.suite(extra_states: 0, max_steps: 10_000_000)
-  began = time_used()
-  explanation = model.explain(suite, suite.tests.map(case => case.inputs.map(_ => 0)))
-  more = prompt_follow_up(name, explanation, besides: time_used() - began)
-  if suspect_count(explanation) != expected_count or not more.tests.is_empty() {
-    fail WrongAnswer { about: name }
+fn Ticker.step(self, state: Int, input: Int) -> (Int, Int) {
+  if input > 0 {
+    return (if input == 1 { state } else { 0 }, 0)
   }
+
+  ((state + 1) % @size, if state == @size - 1 { @dial } else { state % @dial })
+}
+
+// In the implementation, a tick takes the state `from` to `to`. The suspects all behave alike, and
+// finding that out should take no longer than explaining. Returns how many there are.
+fn Ticker.check(self, from: Int, to: Int) -> Size {
+  name = "{self}, where {from} goes to {to}"
+  inputs = List.filled_by(@input_count, input => input)
+  model = explore(0, inputs, (state, input) => @step(state, input))
+  faulty = explore(0, inputs, (state, input) => {
+    (next, output) = @step(state, input)
+    (if state == from and input == 0 { to } else { next }, output)
+  })
+
+  suite = model.suite(extra_states: 0, max_steps: 10_000_000)
+  results = suite.tests.map(case => faulty.run(case.inputs) else panic("they have the same inputs"))
+  began = time_used()
+  explanation = model.explain(suite, results)
+  more = prompt_follow_up(name, explanation, besides: time_used() - began + 200ms)
+  if not more.tests.is_empty() { fail WrongAnswer { about: name } }
+  suspect_count(explanation)
+}
+
+// It jumps back and so never fires, or jumps on and fires early, and its dial gives nothing away.
+fn check_drawn_clock(seed: Int) {
+  var rng = random.new(seed)
+  input_count = 1 + seed % 3
+  clock = Ticker {
+    size: (1500 + rng.below(1000)) / input_count,
+    dial: 1 + rng.below(3),
+    input_count,
+  }
+
+  from = 200 + rng.below(100)
+  jump = clock.dial * (1 + rng.below(50))
+  _ = clock.check(from, to: from + 1 + if seed % 4 == 3 { jump } else { -jump })
 }
 
 fn main() {
-  check_clock(1800, 1_620_900)
-  check_clock(3600, 6_481_800)
+  for seed in 0..8 { check_drawn_clock(seed) }
+  for (size, count) in [(1800, 1_620_900), (3600, 6_481_800)] {
+    if Ticker { size }.check(from: 600, to: 200) != count {
+      fail WrongAnswer { about: "a clock of {size} ticks" }
+    }
+  }
+
   for seed in 0..16 { check_drawn_store(seed) }
   for seed in 0..8 { check_drawn_counter(seed) }
   check_queue(12, 16_375)
