@@ -155,7 +155,7 @@ Skipping three million passed steps takes about a second. The usual suite is sti
 
 Explaining three million steps takes about a second, or several for a lock, a button or a counter. It tries every next state for each transition that all the wrong tests took. So it's slower if there are thousands of both, however few the steps: a clock of 10,000 ticks takes 15 seconds. It's slower still if the tests take long, varied runs of inputs to rule each one out. A timer that never fires has a suspect for each pair of its states, at about 100 bytes each.
 
-A follow-up runs each of its tests on each suspect. Telling 1,000 suspects apart with 1.4 million steps takes about ten seconds.
+A follow-up runs each of its tests on each suspect, so a long one for very many suspects is slow. Telling 1,000 suspects apart with 1.4 million steps takes about ten seconds, and 30,000 with 300 steps takes under one. Finding that millions of suspects behave alike takes no longer than explaining them did.
 
 ## What's proved
 proved.stet states these on the calls that you make, from your step function to the verdict of `first_mismatch`:

@@ -26,37 +26,20 @@ pub fn telling_words(machine: Machine, suspects: [Change], max_steps: Size) -> L
   }
 
   var tree = WordTree.new(max_steps), rivals = suspects.map(change => Rival { change })
-  var comparer = Comparer.new(), last_word = Word()
-  while first_tie(rivals) is some((kept, tied)) {
+  var last_word = Word()
+  loop {
     // No behaviour is lost, and only the words so far have put rivals in different groups.
     invariant stand_for(rivals, machine, suspects) and are_grouped_by(rivals, machine, tree.words)
-    invariant comparer.is_for(machine) and have_run(rivals, machine, last_word)
+    invariant have_run(rivals, machine, last_word)
+      and every rival in rivals { rival.change.is_for(machine) }
 
-    (one, other) = (rivals[kept].change, rivals[tied].change)
+    word = settle_ties(machine, edit rivals) else break
     spec earlier = rivals
-    if comparer.parting_word(machine, one, other) is some(word) {
-      spec earlier_words = tree.words
-      tree.add_suffix(root, word)
-      rivals = split_by(machine, word, last_word, rivals)
-      proof split_keeps_grouping(earlier, rivals, machine, earlier_words, tree.words, word)
-      last_word = word
-    } else {
-      // They behave alike, so one can stand for the other, and for all that are like the other.
-      // Finding those goes through the whole machine, so it waits until comparing has done as much.
-      _ = rivals.remove(tied)
-      if comparer.work > machine.size() * machine.input_count {
-        is_like = like_targets(machine, other)
-        rivals.retain(rival => {
-          rival.change == one or rival.change.site != other.site or not is_like[rival.change.target]
-        })
-
-        comparer.work = 0
-      }
-
-      prove every suspect in suspects { has_likeness(rivals, machine, suspect) } by {
-        likeness_is_kept(earlier, rivals, machine, earlier[kept], other, suspect)
-      }
-    }
+    spec earlier_words = tree.words
+    tree.add_suffix(root, word)
+    rivals = split_by(machine, word, last_word, rivals)
+    proof split_keeps_grouping(earlier, rivals, machine, earlier_words, tree.words, word)
+    last_word = word
   }
 
   words = tree.longest_words()
@@ -72,19 +55,85 @@ pub fn telling_words(machine: Machine, suspects: [Change], max_steps: Size) -> L
   words
 }
 
-// The positions of the first two rivals that share a group.
-fn first_tie(rivals: [Rival]) -> (Size, Size)? {
-  claim if result is none { are_all_alone(rivals) }
+// Drops each rival that behaves like the first of its group, until one doesn't. Returns a word that
+// tells those two apart, or none if every rival is then alone.
+fn settle_ties(machine: Machine, edit rivals: List<Rival>) -> Word? {
+  proved require every rival in rivals { rival.change.is_for(machine) }
 
-  var firsts = Map<Size, Size>()
-  for at, rival in rivals {
-    invariant every done in 0..at { firsts.get(rivals[done].group) == done }
-
-    first = firsts.get_or_insert(rival.group, at)
-    if first != at { return (first, at) }
+  claim every rival in rivals { (old rivals).has(rival) }
+  claim every suspect: Change {
+    if has_likeness(old rivals, machine, suspect) { has_likeness(rivals, machine, suspect) }
   }
 
-  none
+  claim if result is none { are_all_alone(rivals) }
+
+  var is_spare = List.filled(rivals.size, false), firsts = Map<Size, Size>()
+  var comparer = Comparer.new(), word: Word? = none
+  for at, rival in rivals {
+    invariant comparer.is_for(machine)
+      and word is none
+      and are_spared(rivals, machine, is_spare, at)
+    invariant every done in 0..at { is_spare[done] or firsts.get(rivals[done].group) == done }
+    invariant every _, first in firsts { first < at and not is_spare[first] }
+
+    if is_spare[at] { continue }
+    first = firsts.get_or_insert(rival.group, at)
+    if first == at { continue }
+    word = comparer.parting_word(machine, rivals[first].change, rival.change)
+    if word is not none { break }
+
+    // Finding like targets goes through the whole machine, so it waits until comparing has too.
+    is_spare[at] = true
+    if comparer.work > machine.size() * machine.input_count {
+      spare_like_targets(machine, rivals, at, edit is_spare)
+      comparer.work = 0
+    }
+  }
+
+  rivals = without_spares(rivals, is_spare)
+  word
+}
+
+// Marks the rivals that follow this one at its site, and whose targets are like its own.
+fn spare_like_targets(machine: Machine, rivals: [Rival], at: Size, edit is_spare: List<Bool>) {
+  proved require at < rivals.size and is_spare.size == rivals.size
+
+  claim is_spare.size == rivals.size and every other, rival in rivals {
+    is_spare[other] == (old is_spare)[other]
+      or (is_spare[other]
+        and other > at
+        and rival.change.on(machine).behaves_like(rivals[at].change.on(machine)))
+  }
+
+  change = rivals[at].change
+  if rivals.get(at + 1)?.change.site != change.site { return }
+
+  is_like = like_targets(machine, change)
+  for later in at + 1..rivals.size {
+    if rivals[later].change.site != change.site { break }
+    if is_like[rivals[later].change.target] { is_spare[later] = true }
+  }
+}
+
+fn without_spares(rivals: [Rival], is_spare: [Bool]) -> List<Rival> {
+  require is_spare.size == rivals.size
+
+  claim every rival in result { rivals.has(rival) }
+  claim every at, rival in rivals { is_spare[at] or result.has(rival) }
+  claim if are_alone_but_for(rivals, is_spare) { are_all_alone(result) }
+
+  var kept = List<Rival>()
+  for at, rival in rivals {
+    invariant every earlier in kept {
+      any done in 0..at { not is_spare[done] and rivals[done] == earlier }
+    }
+
+    invariant if are_alone_but_for(rivals, is_spare) { are_all_alone(kept) }
+
+    if not is_spare[at] { kept.push(rival) }
+  }
+
+  kept
 }
 
 // A word is tried on every group, since it often settles many more than the two that it was for.
@@ -166,6 +215,23 @@ spec fn are_all_alone(rivals: [Rival]) -> Bool {
   }
 }
 
+spec fn are_alone_but_for(rivals: [Rival], is_spare: [Bool]) -> Bool {
+  is_spare.size == rivals.size and every a, one in rivals {
+    every b, other in rivals {
+      a == b or is_spare[a] or is_spare[b] or one.group != other.group
+    }
+  }
+}
+
+// Whether each rival that's spare behaves like one of the first `count` that isn't.
+spec fn are_spared(rivals: [Rival], machine: Machine, is_spare: [Bool], count: Int) -> Bool {
+  count <= is_spare.size == rivals.size and every at, rival in rivals {
+    not is_spare[at] or any kept in 0..count {
+      not is_spare[kept] and rival.change.on(machine).behaves_like(rivals[kept].change.on(machine))
+    }
+  }
+}
+
 proof fn split_keeps_grouping(
   before: [Rival],
   after: [Rival],
@@ -178,23 +244,6 @@ proof fn split_keeps_grouping(
   require more_words.has(word), every earlier in words { more_words.has(earlier) }
 
   claim are_grouped_by(after, machine, more_words)
-}
-
-proof fn likeness_is_kept(
-  before: [Rival],
-  after: [Rival],
-  machine: Machine,
-  kept: Rival,
-  dropped: Change,
-  suspect: Change,
-) {
-  require has_likeness(before, machine, suspect), after.has(kept)
-  require kept.change.on(machine).behaves_like(dropped.on(machine))
-  require every rival in before {
-    after.has(rival) or rival.change.on(machine).behaves_like(dropped.on(machine))
-  }
-
-  claim has_likeness(after, machine, suspect)
 }
 
 proof fn lone_rivals_are_enough(

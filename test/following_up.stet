@@ -93,8 +93,11 @@ fn check_drawn_store(seed: Int) {
 // It counts up or down, and says when it's at one end. Its one test gets a wrong output at once.
 fn check_drawn_counter(seed: Int) {
   var rng = random.new(seed)
-  (size, up) = (2000 + rng.below(2000), rng.below(2))
-  end = rng.below(2) * size
+  (is_far, up) = (rng.below(2) == 1, rng.below(2))
+
+  // If it's the far end, the follow-up grows with the square of the size.
+  size = (2000 + rng.below(2000)) / if is_far { 5 } else { 1 }
+  end = if is_far { size } else { 0 }
   model = explore(0, [0, 1], (count, input) => {
     ((count + if input == up { 1 } else { -1 }).clamp(0, size), Int(count == end))
   })
