@@ -1,4 +1,4 @@
-import conformance { Suite, Test, explore }
+import conformance { Model, Suite, Test, explore }
 import ./turnstile { explained }
 
 fn report(results: [Str]) -> List<Text> { "{explained(results)}".lines().map(line => "{line}") }
@@ -39,4 +39,34 @@ test "a long list is shortened, and says by how much" {
   expect lines[3] == "{size.with_commas()} suspects, if a single transition is wrong:"
   expect lines.count(line => line.contains(" goes to ")) == 20
   expect lines[lines.size - 1].starts_with(last_line)
+}
+
+fn modem() -> Model<Text, Text> {
+  commands: List<Text> = ["AT"]
+  explore(0, commands, (state, _) => (state, Text("OK")))
+}
+
+fn modem_mismatch(outputs: List<Text>) -> Text {
+  mismatch = modem().suite(0, 100).first_mismatch([outputs]) else return "passed"
+  "{mismatch}"
+}
+
+expect modem_mismatch(["OK "]) == `test 0, after ["AT"]: expected "OK", but got "OK "`
+expect modem_mismatch([""]) == `test 0, after ["AT"]: expected "OK", but got ""`
+expect modem_mismatch(["OK\r\n"]) == `test 0, after ["AT"]: expected "OK", but got "OK\x0d\n"`
+expect modem_mismatch([]) == `test 0, after ["AT"]: expected "OK", but got no output`
+expect modem_mismatch(["OK", ""]) == `test 0, after ["AT"]: expected no more outputs, but got ""`
+
+test "an explanation quotes text" {
+  suite = modem().suite(0, 100)
+  expect "{modem().explain(suite, [["OK "]])}".lines() == [
+    "faulty: 1 test with a wrong output, and 0 unfinished",
+    "1 symptom:",
+    `  "AT" in state []: expected "OK", but got "OK ", in 1 test (test 0, after ["AT"])`,
+    "1 suspect, if a single transition is wrong:",
+    `  "AT" in state [] goes to [] and gives "OK "`,
+  ]
+
+  expect "{modem().explain(Suite { tests: suite.tests + suite.tests }, [["OK"], ["OK "]])}"
+    == `unrepeatable: after ["AT"], test 0 gave "OK" and test 1 gave "OK "`
 }
