@@ -70,3 +70,27 @@ test "an explanation quotes text" {
   expect "{modem().explain(Suite { tests: suite.tests + suite.tests }, [["OK"], ["OK "]])}"
     == `unrepeatable: after ["AT"], test 0 gave "OK" and test 1 gave "OK "`
 }
+
+// Every message about a model that answers one command, on a rig that gives another answer. Each
+// text that's printed as it would be in a list is replaced by its role.
+fn outlines(command: Text, answer: Text, given: Text) -> List<Text> {
+  model = explore(0, [command], (state, _) => (state, answer))
+  suite = model.suite(0, 100)
+  runs: List<List<List<Text>>> = [[[given]], [[]], [[answer, given]], [], [[answer], [given]]]
+  var messages = runs.map(results => "{suite.first_mismatch(results) else panic("none is right")}")
+  for tests in [suite.tests, suite.tests + suite.tests] {
+    messages += runs.map(results => "{model.explain(Suite { tests }, results)}")
+  }
+
+  for (text, role) in [(command, "COMMAND"), (answer, "ANSWER"), (given, "GIVEN")] {
+    list = "{[text]}"
+    messages = messages.map(message => message.replace(list[1..list.size - 1], role))
+  }
+
+  messages
+}
+
+// The letters at their ends keep one text from being found inside another.
+test "whatever the text, a message only has it quoted and escaped" (a: Text, b: Text, c: Text) {
+  expect outlines("a{a}a", "b{b}b", "c{c}c") == outlines("a", "b", "c")
+}
