@@ -27,6 +27,7 @@ None.
 - A test with no inputs is unfinished until it has its empty result, just as `first_mismatch` reports it.
 - In an explanation, all outputs that don't equal themselves, such as NaNs, count as one output. Otherwise an implementation that always gave a NaN would be unrepeatable.
 - In a suite that's explained, an input that doesn't equal itself stands for the model's one such input. If the model has several, there's no telling which is meant, so that test is refused.
+- A message prints a lone input or output just as it would in a list. So a Char is quoted too, and a type that has its own `Shown` text prints as that.
 - A report lists the first 20 symptoms and the first 20 suspects, and says how many more there are.
 - An explanation that isn't faulty has no follow-up tests.
 - A passed test only counts as far as it expects what the model now gives. So a test whose outputs were changed by a correction comes back, though its inputs have been run before.

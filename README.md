@@ -42,7 +42,7 @@ fn main() {
 }
 ```
 
-It prints `test 3, after [coin, coin, push, push]: expected false, but got true`. demo/main.stet checks a handshake in the same way.
+It prints `test 3, after [coin, coin, push, push]: expected false, but got true`. In this and every other message, an input or an output that's text is quoted and escaped, as in `expected "OK", but got "OK "`. demo/main.stet checks a handshake in the same way.
 
 | Call | What it does |
 |-|-|

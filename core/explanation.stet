@@ -4,6 +4,7 @@ part report
 
 import ./changes { Change }
 import ./follow_up { telling_words }
+import ./quoting { quoted }
 import ./state_names { Route }
 import ./suite { Suite }
 import ../conformance { Model }

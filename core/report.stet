@@ -20,8 +20,8 @@ pub Explanation<Input: Owned + Copy + Shown, Output: Owned + Shown> is Shown {
 
 pub Disagreement<Input: Owned + Shown, Output: Owned + Shown> is Shown {
   fn text(self) -> Text {
-    "after {@inputs}, test {@earlier_test_index} gave {@earlier_output} "
-      + "and test {@later_test_index} gave {@later_output}"
+    "after {@inputs}, test {@earlier_test_index} gave {quoted(@earlier_output)} "
+      + "and test {@later_test_index} gave {quoted(@later_output)}"
   }
 }
 
@@ -44,7 +44,8 @@ pub Diagnosis<Input: Owned + Copy + Shown, Output: Owned + Shown> is Shown {
 
 pub Symptom<Input: Owned + Copy + Shown, Output: Owned + Shown> is Shown {
   fn text(self) -> Text {
-    "{@input} in state {@state}: expected {@expected}, but got {@actual}, "
+    "{quoted(@input)} in state {@state}: "
+      + "expected {quoted(@expected)}, but got {quoted(@actual)}, "
       + "in {@test_count.with_noun("test", "tests")} "
       + "(test {@example_test_index}, after {@example_inputs})"
   }
@@ -52,7 +53,7 @@ pub Symptom<Input: Owned + Copy + Shown, Output: Owned + Shown> is Shown {
 
 pub Suspect<Input: Owned + Copy + Shown, Output: Owned + Shown> is Shown {
   fn text(self) -> Text {
-    "{@input} in state {@state} goes to {@next_state} and gives {@output}"
+    "{quoted(@input)} in state {@state} goes to {@next_state} and gives {quoted(@output)}"
   }
 }
 

@@ -1,5 +1,7 @@
 // The tests that were written for a model, and how results are compared with them.
 
+import ./quoting { quoted }
+
 // Reset the implementation, and then give it the inputs in order. Each should get the output that's
 // at the same position in `expected`.
 pub data Test<Input: Owned, Output: Owned> { inputs: List<Input>, expected: List<Output> }
@@ -119,9 +121,10 @@ pub Mismatch<Input: Owned + Shown, Output: Owned + Shown> is Shown {
   fn text(self) -> Text {
     place = "test {@test_index}, after {@inputs}"
     match @difference {
-      :wrong_output(expected, actual) => "{place}: expected {expected}, but got {actual}"
-      :missing_output(expected) => "{place}: expected {expected}, but got no output"
-      :extra_output(actual) => "{place}: expected no more outputs, but got {actual}"
+      :wrong_output(expected, actual) =>
+        "{place}: expected {quoted(expected)}, but got {quoted(actual)}"
+      :missing_output(expected) => "{place}: expected {quoted(expected)}, but got no output"
+      :extra_output(actual) => "{place}: expected no more outputs, but got {quoted(actual)}"
       :missing_result => "test {@test_index} has no result"
       :extra_result =>
         "there are more results than the suite's {@test_index.with_noun("test", "tests")}"
