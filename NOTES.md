@@ -25,7 +25,7 @@ None.
 - If the results stop early, a wrong output among them is reported ahead of the tests that have no result.
 - The model wouldn't pass a test that has an input which it lacks, or too few or too many expected outputs. So explaining refuses those too.
 - A test with no inputs is unfinished until it has its empty result, just as `first_mismatch` reports it.
-- In an explanation, all outputs that don't equal themselves, such as NaNs, count as one output. Otherwise an implementation that always gave a NaN would be unrepeatable.
+- In an explanation, all outputs that don't equal themselves, such as NaNs, count as one output, even (7, NaN) and (8, NaN). Otherwise an implementation that always gave a NaN would be unrepeatable.
 - In a suite that's explained, an input that doesn't equal itself stands for the model's one such input. If the model has several, there's no telling which is meant, so that test is refused.
 - A message prints a lone input or output just as it would in a list. So a Char is quoted too, and a type that has its own `Shown` text prints as that.
 - A report lists the first 20 symptoms and the first 20 suspects, and says how many more there are.

@@ -132,6 +132,8 @@ The explanation is the first of these that applies:
 | `:unfinished(count, first_test_index)` | These tests have no wrong output, but lack their results or some outputs. |
 | `:passed` | There's no mismatch. |
 
+**A flaky rig can be called faulty if its outputs hold NaNs.** All outputs that don't equal themselves count as one here, even `(7, NaN)` and `(8, NaN)`. So two tests that give those aren't taken to disagree.
+
 A **symptom** groups the tests whose first wrong outputs have the same `state`, `input` and `actual` output. It also has the `expected` output, its `test_count`, and the test that shows it soonest, as `example_test_index` and `example_inputs`. The shortest example comes first, and then the earliest.
 
 A **suspect** is a change to one transition with which the model gives every output that you brought back, even after a wrong one. It has the `state` and `input`, and the new `next_state` and `output`. They're ordered by state, input and next state. A report shortens a long list, but the diagnosis has them all.
@@ -153,7 +155,7 @@ Otherwise a refusal costs no more than filling the limit: about two seconds and 
 
 Skipping three million passed steps takes about a second. The usual suite is still worked out, so for time and memory, count the passed steps as part of your limit. Inputs that can't be hashed take longer if there are thousands of them and the tests jump about among them, since each is then compared with the model's in turn.
 
-Explaining three million steps takes about a second, or several for a lock, a button or a counter. It tries every next state for each transition that all the wrong tests took. So it's slower if there are thousands of both, however few the steps: a clock of 10,000 ticks takes 15 seconds. It's slower still if the tests take long, varied runs of inputs to rule each one out. A timer that never fires has a suspect for each pair of its states, at about 100 bytes each.
+Explaining three million steps takes about a second, or several for a lock, a button or a counter. It tries every next state for each transition that all the wrong tests took. So it's slower if there are thousands of both, however few the steps: a clock of 10,000 ticks takes 15 seconds. It's slower still if the tests take long, varied runs of inputs to rule each one out. That can happen with only a hundred states, where one test of a million varied inputs can take many minutes. A timer that never fires has a suspect for each pair of its states, at about 100 bytes each.
 
 A follow-up runs each of its tests on each suspect, so a long one for very many suspects is slow. Telling 1,000 suspects apart with 1.4 million steps takes about ten seconds, and 30,000 with 300 steps takes under one. Finding that millions of suspects behave alike takes no longer than explaining them did.
 
@@ -196,8 +198,8 @@ These are proved too:
 
 Smaller generated machines, or examples, test the rest: that no test is a prefix of another, that the inputs which reach a state, or tell two apart, are as few as they can be, that `max_states` is exact, that an input that's listed twice counts once, what happens to a NaN, `step_count`, and the messages.
 
-For skipping, examples test floats, Sets, NaNs, what a refusal says, and the speed.
+For skipping, examples test Sets, that passed floats are left out, what a refusal says, and the speed.
 
-The rest of an explanation is only tested, against slow, plain versions on generated runs of up to 12 states: the symptoms, the order of the suspects and that none is listed twice, that routes are the shortest and first, which surplus, disagreement or unfinished tests are given, and that no disagreement is missed. The same tests check that a follow-up expects the model's outputs, has fewer tests than suspects, and is refused only if it doesn't fit. Examples test which invalid test is given, NaNs, the report and the speed.
+The rest of an explanation is only tested, against slow, plain versions on generated runs of up to 12 states: the symptoms, the order of the suspects and that none is listed twice, that routes are the shortest and first, which surplus, disagreement or unfinished tests are given, and that no disagreement is missed. The same tests check that a follow-up expects the model's outputs, has fewer tests than suspects, and is refused only if it doesn't fit. Examples test which invalid test is given, NaNs, the report and the speed of explaining. Drawn queues, stacks, counters and clocks test the speed of a follow-up, and drawn text tests that every message quotes it.
 
 The guarantee is also tested from end to end, with every two-input, two-output machine of two states, every one of three states against a sample of models, and faults hidden behind extra states.
