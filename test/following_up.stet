@@ -103,7 +103,7 @@ fn check_drawn_counter(seed: Int) {
   })
 
   suite = Suite<Int, Int> { tests: [Test { inputs: [up], expected: [Int(end == 0)] }] }
-  _ = prompt_follow_up("{size} counts that end at {end}", model.explain(suite, [[2]]), besides: 1s)
+  _ = prompt_follow_up("{size} counts that end at {end}", model.explain(suite, [[2]]), besides: 5s)
 }
 
 // Input 0 ticks. It shows its count of ticks modulo `dial`, and fires as it wraps round. Any input
