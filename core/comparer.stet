@@ -56,15 +56,8 @@ fn CommonGround.of(machine: Machine, one: Site, other: Site) -> CommonGround {
   var ways = List.filled(machine.size(), Way { from: start_state, input: 0 })
   var found: List<Size> = [start_state], done: Size = 0
   while done < found.size {
-    invariant is_reached.size == machine.size() and is_reached[start_state] and done <= found.size
-    invariant every state in 0..machine.size() { is_reached[state] == found.has(state) }
-    invariant every state in found[..done] {
-      has_next(machine, one, other, is_reached, state, machine.input_count)
-    }
-
     from = found[done]
     for input, transition in machine.rows[from] {
-      invariant is_reached.size == machine.size() and is_reached[start_state]
       invariant every state in 0..machine.size() { is_reached[state] == found.has(state) }
       invariant every state in found[..done] {
         has_next(machine, one, other, is_reached, state, machine.input_count)

@@ -30,15 +30,10 @@ pub fn telling_words(machine: Machine, suspects: [Change], max_steps: Size) -> L
   loop {
     // No behaviour is lost, and only the words so far have put rivals in different groups.
     invariant stand_for(rivals, machine, suspects) and are_grouped_by(rivals, machine, tree.words)
-    invariant have_run(rivals, machine, last_word)
-      and every rival in rivals { rival.change.is_for(machine) }
 
     word = settle_ties(machine, edit rivals) else break
-    spec earlier = rivals
-    spec earlier_words = tree.words
     tree.add_suffix(root, word)
     rivals = split_by(machine, word, last_word, rivals)
-    proof split_keeps_grouping(earlier, rivals, machine, earlier_words, tree.words, word)
     last_word = word
   }
 
@@ -81,9 +76,9 @@ fn settle_ties(machine: Machine, edit rivals: List<Rival>) -> Word? {
     if first == at { continue }
     word = comparer.parting_word(machine, rivals[first].change, rival.change)
     if word is not none { break }
+    is_spare[at] = true
 
     // Finding like targets goes through the whole machine, so it waits until comparing has too.
-    is_spare[at] = true
     if comparer.work > machine.size() * machine.input_count {
       spare_like_targets(machine, rivals, at, edit is_spare)
       comparer.work = 0
@@ -127,8 +122,6 @@ fn without_spares(rivals: [Rival], is_spare: [Bool]) -> List<Rival> {
     invariant every earlier in kept {
       any done in 0..at { not is_spare[done] and rivals[done] == earlier }
     }
-
-    invariant if are_alone_but_for(rivals, is_spare) { are_all_alone(kept) }
 
     if not is_spare[at] { kept.push(rival) }
   }
@@ -230,20 +223,6 @@ spec fn are_spared(rivals: [Rival], machine: Machine, is_spare: [Bool], count: I
       not is_spare[kept] and rival.change.on(machine).behaves_like(rivals[kept].change.on(machine))
     }
   }
-}
-
-proof fn split_keeps_grouping(
-  before: [Rival],
-  after: [Rival],
-  machine: Machine,
-  words: [Word],
-  more_words: [Word],
-  word: Word,
-) {
-  require are_grouped_by(before, machine, words), is_split(before, after, machine, word)
-  require more_words.has(word), every earlier in words { more_words.has(earlier) }
-
-  claim are_grouped_by(after, machine, more_words)
 }
 
 proof fn lone_rivals_are_enough(

@@ -2,7 +2,7 @@
 
 import ./checkpoints { Checkpoints, are_reached_by }
 import ./covering { covers_all, step_count }
-import ./machine { Machine, Word, output_at }
+import ./machine { Machine, Word }
 import ./partition { Partition }
 import ./word_tree { WordTree, root }
 
@@ -239,8 +239,6 @@ fn Search.run_input(edit self, machine: Machine) {
   transitions = @reached.map(state => machine.rows[state][word[@done]])
   prove every state, transition in transitions {
     transition.output == machine.outputs(state, word)[@done]
-  } by {
-    output_at(machine, state, word, @done)
   }
 
   @done += 1
@@ -296,6 +294,7 @@ pub proof fn only_one_choice(machine: Machine, one: Identifiers, other: Identifi
       }
     }
   } by {
+    // Neither can end before the other.
     search_goes_on(machine, a.count, b.count)
     search_goes_on(machine, b.count, a.count)
   }

@@ -115,13 +115,6 @@ pub proof fn one_more_input(machine: Machine, word: [Size], input: Size) {
     == machine.transition(machine.state_after(start_state, word), input).target
 }
 
-pub proof fn output_at(machine: Machine, from: Int, word: [Size], at: Int) {
-  require 0 <= at < word.size
-
-  claim machine.outputs(from, word)[at]
-    == machine.transition(machine.state_after(from, word[..at]), word[at]).output
-}
-
 pub proof fn runs_in_two_parts(machine: Machine, from: Int, first: [Size], second: [Size]) {
   spec middle = machine.state_after(from, first)
 
