@@ -1,4 +1,3 @@
-import arrays
 import random
 import ../tests/machines { Recipe, Table, behave_alike }
 import ./machine { Transition }
@@ -8,13 +7,14 @@ fn machine_of(written: Table) -> Machine {
   Machine { input_count: written.inputs().size, rows }
 }
 
-fn expect_right_answer(written: Table, one: Change, other: Change, edit comparer: Comparer) {
-  [first, second] = arrays.map([one, other], change => {
-    var changed = copy written
-    changed.rows[change.site.state][change.site.input] = (change.target, change.site.output)
-    changed
-  })
+fn with_change(written: Table, change: Change) -> Table {
+  var changed = copy written
+  changed.rows[change.site.state][change.site.input] = (change.target, change.site.output)
+  changed
+}
 
+fn expect_right_answer(written: Table, one: Change, other: Change, edit comparer: Comparer) {
+  (first, second) = (with_change(written, one), with_change(written, other))
   match comparer.parting_word(machine_of(written), one, other) {
     none => expect behave_alike(first, 0, second, 0)
     some(word) =>
