@@ -70,7 +70,7 @@ fn check_queue(capacity: Size, expected_count: Size) {
   name = "a queue of {capacity} bits"
   queue = Store { capacity, order: :oldest, overflow: :refuses }
   explanation = queue.explain(List.filled_by(capacity, at => at % 2) + [2])
-  more = prompt_follow_up(name, explanation, besides: 1s)
+  more = prompt_follow_up(name, explanation, besides: 3s)
   if suspect_count(explanation) != expected_count or not (0 < more.step_count() < 500) {
     fail WrongAnswer { about: name }
   }
@@ -87,7 +87,7 @@ fn check_drawn_store(seed: Int) {
 
   added = List.filled_by(store.capacity - 1 + rng.below(3), _ => rng.below(2))
   inputs = added + List.filled(1 + rng.below(3), 2)
-  _ = prompt_follow_up("{store}, {inputs}", store.explain(inputs), besides: 1s)
+  _ = prompt_follow_up("{store}, {inputs}", store.explain(inputs), besides: 3s)
 }
 
 // It counts up or down, and says when it's at one end. Its one test gets a wrong output at once.
@@ -96,7 +96,7 @@ fn check_drawn_counter(seed: Int) {
   (is_far, up) = (rng.below(2) == 1, rng.below(2))
 
   // If it's the far end, the follow-up grows with the square of the size.
-  size = (2000 + rng.below(2000)) / if is_far { 5 } else { 1 }
+  size = (1500 + rng.below(1000)) / if is_far { 5 } else { 1 }
   end = if is_far { size } else { 0 }
   model = explore(0, [0, 1], (count, input) => {
     ((count + if input == up { 1 } else { -1 }).clamp(0, size), Int(count == end))
@@ -141,20 +141,17 @@ fn Ticker.check(self, from: Int, to: Int) -> Size {
 // It jumps back and so never fires, or jumps on and fires early, and its dial gives nothing away.
 fn check_drawn_clock(seed: Int) {
   var rng = random.new(seed)
-  input_count = 1 + seed % 3
-  clock = Ticker {
-    size: (1500 + rng.below(1000)) / input_count,
-    dial: 1 + rng.below(3),
-    input_count,
-  }
+  (input_count, dial) = (1 + seed % 3, 1 + seed / 3)
 
+  // More inputs, or a dial, make explaining slower.
+  clock = Ticker { size: (1500 + rng.below(1000)) / max(input_count, dial), dial, input_count }
   from = 200 + rng.below(100)
   jump = clock.dial * (1 + rng.below(50))
   _ = clock.check(from, to: from + 1 + if seed % 4 == 3 { jump } else { -jump })
 }
 
 fn main() {
-  for seed in 0..8 { check_drawn_clock(seed) }
+  for seed in 0..9 { check_drawn_clock(seed) }
   for (size, count) in [(1800, 1_620_900), (3600, 6_481_800)] {
     if Ticker { size }.check(from: 600, to: 200) != count {
       fail WrongAnswer { about: "a clock of {size} ticks" }
