@@ -1,7 +1,7 @@
 # Notes
 
 ## Open questions
-None.
+- Should a refusal keep to README.md's time even if the limit has room for the tests that need a very long run of inputs? For now, working those out takes time that grows with the square of the states, as the owner accepted for a model with one input. A 24-hour timer that shows when it's idle, and that a press cancels once it's running, is refused in about a second at 50 million steps, but takes over two minutes, and 1.2 GB, at 60 million.
 
 ## Rules that must always hold
 1. An implementation that behaves like my model passes every test.

@@ -149,7 +149,7 @@ explanation = model.explain(joined, results + more.tests.map(case => run_real_tu
 ## Size and speed
 Each extra state multiplies the suite by about the number of inputs. With four inputs, 20 states and 6 extra take 7 million steps, and 50,000 states with none extra take 14 million. Each is written in about a second or less, in a few hundred MB. A counter with a million states is explored and minimised in under a second.
 
-Time grows with the square of the states if it takes a long run of inputs to tell them apart, as in a counter or a timer. The suite then usually does too, so your limit cuts the time short. It doesn't if few tests need that long run, as in a model with one input, or a timer that's cancelled by every other input and shows when it's idle. Such a model takes a few seconds at 10,000 states, and up to half a minute at 30,000, even if it's then refused for its other tests.
+Time grows with the square of the states if it takes a long run of inputs to tell them apart, as in a counter or a timer. The suite then usually does too, so your limit cuts the time short. It doesn't if few tests need that long run, as in a model with one input, or a timer that shows when it's idle, and that any input but a tick cancels. Such a model takes a few seconds at 10,000 states, and up to half a minute at 30,000, even if it's then refused for its other tests.
 
 Otherwise a refusal costs no more than filling the limit: about two seconds and 500 MB for each 10 million steps. So choose a `max_steps` that your memory could hold.
 
