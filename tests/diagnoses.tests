@@ -125,6 +125,19 @@ test "one follow-up test settles where the second syn goes" {
   expect suspects_of(diagnosis) == ["syn in [syn, ack]: [] quiet"]
 }
 
+test "a second coin settles where a wrong first one goes" {
+  explanation = explained(["FF", "T"])
+  expect diagnosis_of(explanation).suspects.map(suspect => "{suspect}") == [
+    "coin in state [] goes to [] and gives true",
+    "coin in state [] goes to [coin] and gives true",
+  ]
+
+  expect explanation.follow_up(max_steps: 2).tests
+    == [Test { inputs: [:coin, :coin], expected: [false, false] }]
+  expect explanation.follow_up(max_steps: 1) fails refusal
+    and "{refusal}" == "the follow-up tests need more than 1 step (max_steps)"
+}
+
 test "there's no follow-up for one suspect, for none, or for those that behave alike" {
   results: List<Str> =
     each(["FF", "FFT", "FTT"], ["FF", "FFF", "FFF"], ["TT", "FTT", "FTT"], ["FF", "FFT", "FTF"])
@@ -145,4 +158,16 @@ test "an output that the model never gives can be a suspect's, even a NaN" {
   diagnosis = diagnosis_of(model.explain_by_equality(twice, [[odd, odd], [odd]]))
   expect symptoms_of(diagnosis) == ["1 in []: {odd} for 1, 2 like 0 [1]"]
   expect suspects_of(diagnosis) == ["1 in []: [] {odd}"]
+}
+
+test "outputs that hold a NaN count as one, even if they differ elsewhere" {
+  model = explore_by_equality(0, [0], (state, _) => (state, (0, 1.0)))
+  twice = Suite { tests: model.suite(0, 100).tests + model.suite(0, 100).tests }
+  diagnosis = diagnosis_of(model.explain_by_equality(twice, [[(7, F64.nan())], [(8, F64.nan())]]))
+  expect diagnosis.symptoms.map(symptom => symptom.test_count) == [2]
+  expect diagnosis.suspects.map(suspect => "{suspect}")
+    == ["0 in state [] goes to [] and gives (7, NaN)"]
+
+  expect "{model.explain_by_equality(twice, [[(7, 0.0)], [(8, 0.0)]])}"
+    == "unrepeatable: after [0], test 0 gave (7, 0) and test 1 gave (8, 0)"
 }

@@ -112,6 +112,13 @@ test "a state or an output that doesn't equal itself is refused" {
   ) fails NotEqualToItself {}
 }
 
+test "a refusal to explore says why" {
+  expect explore(0, [1], (count, amount) => (count + amount, true), max_states: 1000) fails endless
+    and "{endless}" == "the model has more than 1000 reachable states (max_states)"
+  expect explore_by_equality(0.0, [0.0], (state, input) => (state / input, true)) fails unequal
+    and "{unequal}" == "the model has a state or an output that doesn't equal itself, such as a NaN"
+}
+
 test "a NaN is accepted as the start, or as an input, which then equals no other" {
   nan = F64.infinity() - F64.infinity()
   from_nan = explore_by_equality(nan, [1.0], (state, input) => (input, state.is_nan()))

@@ -22,6 +22,24 @@ test "a turnstile gets the suite that's worked out by hand" {
   ]
 }
 
+test "a turnstile's tests for an extra state come in order" {
+  suite = explore(false, Action.all, turnstile).suite(extra_states: 1, max_steps: 100)
+  expect suite.tests.map(case => case.inputs) == [
+    [:push, :coin, :push],
+    [:push, :push, :push],
+    [:coin, :coin, :coin, :push],
+    [:coin, :coin, :push, :push],
+    [:coin, :push, :coin, :push],
+    [:coin, :push, :push, :push],
+  ]
+}
+
+test "the order of the tests follows the order of the inputs" {
+  suite = explore(false, [Action.push, :coin], turnstile).suite(extra_states: 0, max_steps: 100)
+  expect suite.tests.map(case => case.inputs)
+    == [[:push, :push], [:coin, :push, :push], [:coin, :coin, :push]]
+}
+
 // W is [1, 1], but a single 1 is enough to recognise the last state, which [1, 1, 0] leads to.
 test "a transition is only followed by what its own state needs" {
   model = explore(0, [0, 1], (count, amount) => ((count + amount) % 3, count + amount == 3))

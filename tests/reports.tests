@@ -5,6 +5,7 @@ fn report(results: [Str]) -> List<Text> { "{explained(results)}".lines().map(lin
 
 expect report(["FF", "FFT", "FTF"]) == ["passed"]
 expect report(["FF", "FF"]) == ["unfinished: 2 tests lack outputs, starting with test 1"]
+expect report(["FF", "FFT", "F"]) == ["unfinished: 1 test lacks outputs, starting with test 2"]
 
 expect report(["FF", "FFT", "TTF"])
   == ["unrepeatable: after [coin], test 1 gave false and test 2 gave true"]
@@ -39,6 +40,42 @@ test "a long list is shortened, and says by how much" {
   expect lines[3] == "{size.with_commas()} suspects, if a single transition is wrong:"
   expect lines.count(line => line.contains(" goes to ")) == 20
   expect lines[lines.size - 1].starts_with(last_line)
+}
+
+test "a long list of symptoms is shortened too" {
+  model = explore(0, List.filled_by(22, input => input), (state, input) => (state, input))
+  suite = model.suite(0, 100)
+  text = "{model.explain(suite, suite.tests.map(case => case.inputs.map(input => input + 100)))}"
+  lines = text.lines()
+  expect lines[1] == "22 symptoms:"
+  for input in 0..20 {
+    expect lines[2 + input].starts_with("  {input} in state []: ")
+  }
+
+  expect lines[21..] == [
+    "  19 in state []: expected 19, but got 119, in 1 test (test 19, after [19])",
+    "  and 2 more",
+    "no single wrong transition explains the results",
+  ]
+}
+
+data Voltage { volts: Int }
+
+Voltage is Shown {
+  fn text(self) -> Text { "{@volts} V" }
+}
+
+test "a type's own text isn't quoted" {
+  model = explore(0, [1], (state, _) => (state, Voltage { volts: 5 }))
+  expect model.suite(0, 100).first_mismatch([[Voltage { volts: 3 }]]) is some(mismatch)
+    and "{mismatch}" == "test 0, after [1]: expected 5 V, but got 3 V"
+}
+
+test "a Char is quoted" {
+  letters: List<Char> = ['a']
+  model = explore(0, letters, (state, letter) => (state, letter))
+  expect model.suite(0, 100).first_mismatch([[' ']]) is some(mismatch)
+    and "{mismatch}" == "test 0, after ['a']: expected 'a', but got ' '"
 }
 
 fn modem() -> Model<Text, Text> {
