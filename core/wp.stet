@@ -4,8 +4,11 @@
 // The probes are a shortest word for each state, each followed by every sequence of up to
 // `extra_states + 1` further inputs. Those that use all of the further inputs are outer probes, and
 // only have to confirm their own state. The rest are inner probes, and get all of W.
+//
+// The tests grow in a tree that fails once they pass the limit. refusals.stet has the three ways
+// to see that coming.
 
-part wp_bounds, wp_definition, wp_order, wp_theorem
+part refusals, wp_bounds, wp_definition, wp_order, wp_theorem
 
 import ./covering {
   are_apart, covered_word_takes_its_steps, covers, covers_all, each_takes_its_share,
@@ -52,7 +55,7 @@ pub fn generate(machine: Machine, extra_states: Size, max_steps: Size) -> List<W
   }
 
   proof no_suite_is_smaller(machine, extra_states)
-  if is_plainly_too_large(machine, extra_states, max_steps) { fail Full {} }
+  refuse_by_count(machine, extra_states, max_steps)
 
   routes = Routes.of(machine)
   spec method = Method { model: machine, extra_states, starts: routes.words }
@@ -76,7 +79,10 @@ pub fn generate(machine: Machine, extra_states: Size, max_steps: Size) -> List<W
     machine,
     max_steps / branch_count,
     trial_size: max_steps / machine.size(),
-    are_too_many: so_far => trial_failure(probes, so_far, extra_states, tree) is not none,
+    are_too_many: so_far => {
+      refuse_by_trial(probes, so_far, extra_states, tree) catch _ { return true }
+      false
+    },
   ) else fail Full {}
 
   proof checks_are_run(method, identifiers, probes, probe_words)
@@ -91,20 +97,6 @@ pub fn generate(machine: Machine, extra_states: Size, max_steps: Size) -> List<W
   prove first_growth(routes).ends_as(growth, machine, extra_states)
   prove tests == growth.tests(identifiers, extra_states)
   tests
-}
-
-// Each outer probe needs a test of its own, with more than `extra_states` steps. Counting those
-// refuses a huge allowance at once, even under a limit that's more than memory could hold.
-fn is_plainly_too_large(machine: Machine, extra_states: Size, max_steps: Size) -> Bool {
-  claim if result { least_steps(machine, extra_states) > max_steps }
-
-  if machine.input_count == 0 { return false }
-
-  // All the transitions but those that the shortest words take.
-  first_steps = machine.size() * machine.input_count - (machine.size() - 1)
-  endings = machine.input_count.checked_pow(extra_states) else return true
-  outer_probes = endings.checked_mul(first_steps) else return true
-  outer_probes > max_steps / (extra_states + 1)
 }
 
 // Adds a shortest word for each state to an empty tree.
@@ -208,65 +200,7 @@ fn extend_probes(
   }
 }
 
-// How `check_states` would fail, if it would.
-fn trial_failure(
-  probes: [Probe],
-  identifiers: Identifiers,
-  extra_states: Size,
-  tree: WordTree,
-) -> Full? {
-  require 0 < probes.size <= tree.node_count() and probes[root].further == 0
-
-  claim every tests: List<Word> {
-    if tree.fits_in(tests) and run_checks(tests, identifiers, extra_states, probes, tree.words) {
-      result is none
-    }
-  }
-
-  try_checks(probes, identifiers, extra_states, tree) catch full { return full }
-  none
-}
-
-// Adds the checks so far to a copy of the probes' tree.
-//
-// Only the start of the last word may have been run, so there may not be time to walk all of it
-// after every probe. But it's either a new test there, which counts towards the limit, or it
-// repeats some inputs that lead on to another inner probe. The test that follows that probe then
-// runs both.
-fn try_checks(probes: [Probe], identifiers: Identifiers, extra_states: Size, tree: WordTree)
-    fails Full {
-  proved require 0 < probes.size <= tree.words.size and probes[root].further == 0
-
-  claim every tests: List<Word> {
-    if tree.fits_in(tests) and run_checks(tests, identifiers, extra_states, probes, tree.words) {
-      succeeds
-    }
-  }
-
-  last_word = identifiers.words.last() else return
-  earlier = WordTree.of(identifiers.words[..identifiers.words.size - 1], tree.max_steps)
-  repeated = last_word[..period_of(last_word)]
-  var trial = copy tree
-  for node, probe in probes {
-    invariant trial.grew_from(tree)
-    invariant every tests: List<Word> {
-      if tree.fits_in(tests) and run_checks(tests, identifiers, extra_states, probes, tree.words) {
-        trial.fits_in(tests)
-      }
-    }
-
-    if probe.further <= extra_states {
-      proof starts_of_checks_are_run(tree.words[node], identifiers.words, earlier.words)
-      trial.graft(node, earlier)
-      is_run_later =
-        tree.find_after(node, repeated) is some(later) and probes[later].further <= extra_states
-      if not is_run_later { trial.add_suffix(node, last_word) }
-    } else {
-      add_prefixes(identifiers, probe.state, node, edit trial)
-    }
-  }
-}
-
+// Follows each probe with the words that check its state.
 fn check_states(probes: [Probe], identifiers: Identifiers, extra_states: Size, edit tree: WordTree)
     fails Full {
   spec growth = Growth { probes, words: old tree.words }
@@ -303,13 +237,26 @@ fn check_states(probes: [Probe], identifiers: Identifiers, extra_states: Size, e
     invariant tree.words == growth.checked(identifiers, extra_states, node)
 
     spec before = tree
-    if probe.further <= extra_states {
-      tree.graft(node, all_of_w)
-    } else {
-      add_prefixes(identifiers, probe.state, node, edit tree)
-    }
-
+    check_probe(probe, node, all_of_w, identifiers, extra_states, edit tree)
     prove every word in before.words { tree.words.has(word) }
+  }
+}
+
+// Follows an inner probe with all of `w`, or an outer one with its own state's prefixes.
+fn check_probe(
+  probe: Probe,
+  node: Size,
+  w: WordTree,
+  identifiers: Identifiers,
+  extra_states: Size,
+  edit tree: WordTree,
+) fails Full {
+  proved require node < tree.words.size
+
+  if probe.further <= extra_states {
+    tree.graft(node, w)
+  } else {
+    add_prefixes(identifiers, probe.state, node, edit tree)
   }
 }
 
