@@ -1,10 +1,8 @@
 // Chooses the words that tell a minimal machine's states apart.
 
 import ./checkpoints { Checkpoints, are_reached_by }
-import ./covering { covers_all, step_count }
 import ./machine { Machine, Word }
 import ./partition { Partition }
-import ./word_tree { WordTree, root }
 
 // The first `size` inputs of one of the words.
 pub data Prefix { word: Size, size: Size }
@@ -123,57 +121,25 @@ spec fn Identifiers.are_found_after(self, machine: Machine, count: Int) -> Bool 
     and search.identifiers == self
 }
 
-// Returns none as soon as it would take more than `max_steps` steps to run the words, or when those
-// so far `are_too_many`. That's first asked once more than `trial_size` nodes of their tree have
-// been run from every state, even partway through a word, and again each time that this doubles.
-pub fn identify(
-  machine: Machine,
-  max_steps: Size,
-  trial_size: Size,
-  are_too_many: pure fn(Identifiers) -> Bool,
-) -> Identifiers? {
-  claim if result is some(found) {
-    found.separate_all(machine) and found.are_chosen_for(machine)
-  }
-
-  // It doesn't give up on words that could be run within the limit.
-  claim every chosen: Identifiers {
-    every tests: List<Word> {
-      if chosen.are_chosen_for(machine)
-          and covers_all(tests, chosen.words)
-          and step_count(tests) <= max_steps {
-        result is not none
-          or any so_far: Identifiers { so_far.are_start_of(chosen) and are_too_many(so_far) }
-      }
-    }
+// Each step of the search chooses a word, or runs one of its inputs from every state. Before each,
+// `watch` is shown the identifiers so far, and how many inputs of the last word are still to be
+// run. It can give up the search by failing.
+pub fn identify<E>(machine: Machine, watch: fn(Identifiers, Int) fails E) -> Identifiers fails E {
+  claim if succeeds {
+    result.separate_all(machine) and result.are_chosen_for(machine)
   }
 
   partition = Partition.of(machine)
-  var search = Search.new(machine), tree = WordTree.new(max_steps), next_trial: Int = trial_size
+  var search = Search.new(machine)
   spec var count = 0
   while not are_all_alone(search.leaders) {
     invariant search.is_for(machine)
     invariant count >= 0 and identical(search_after(machine, count), some(search))
-    invariant every tests: List<Word> {
-      if covers_all(tests, search.identifiers.words) and step_count(tests) <= max_steps {
-        tree.fits_in(tests)
-      }
-    }
 
     proof search_leads_to_choice(machine, count, search)
-    run_count = tree.node_count() - search.inputs_left()
-    if run_count > next_trial {
-      if are_too_many(search.identifiers) { return none }
-      next_trial = run_count * 2
-    }
-
-    is_new_word = search.inputs_left() == 0
+    watch(search.identifiers, search.inputs_left())
     search = search.advanced(machine, partition)
     spec count += 1
-    if is_new_word {
-      proof search_leads_to_choice(machine, count, search)
-      tree.add_suffix(root, search.identifiers.last_word()) catch _ { return none }
-    }
   }
 
   spec steps = AnyCount { count }

@@ -63,27 +63,19 @@ pub fn generate(machine: Machine, extra_states: Size, max_steps: Size) -> List<W
 
   var tree = WordTree.new(max_steps)
   var probes = reach_states(machine, routes, edit tree)
-  branch_count = tree.leaf_count()
+  share = Share.of(tree)
   proof w_fits_in_each_share(method, tree.all_leaves(), max_steps)
   extend_probes(machine, extra_states, edit probes, edit tree)
 
-  // Choosing W can take long for a machine whose suite is far too large, so it waits until the
-  // probes are known to fit. It's also given up once it's too large to follow each branch of the
-  // shortest words, since each of its words will need a test of its own there.
-  //
-  // Each node of W's tree is run from every state. Once that work passes the limit, the checks so
-  // far are tried on a copy of the tree, since they may already be too many.
+  // Choosing W can take long, so it waits until the probes are known to fit.
   spec probe_words = tree.words
   proof early_checks_are_run(method, probes, probe_words)
-  identifiers = identify(
+  identifiers = identify_or_refuse(
     machine,
-    max_steps / branch_count,
-    trial_size: max_steps / machine.size(),
-    are_too_many: so_far => {
-      refuse_by_trial(probes, so_far, extra_states, tree) catch _ { return true }
-      false
-    },
-  ) else fail Full {}
+    share,
+    TrialSchedule.of(machine, max_steps),
+    so_far => refuse_by_trial(probes, so_far, extra_states, tree),
+  )
 
   proof checks_are_run(method, identifiers, probes, probe_words)
   check_states(probes, identifiers, extra_states, edit tree)

@@ -1,7 +1,8 @@
 // Why no refusal turns away a suite that would fit. Nothing here is compiled.
 //
 // Take any tests that run the Wp method's words within the limit. They run each word that goes into
-// the tree, so it doesn't fill up, and they have at least the steps that the early refusals count.
+// the tree, so it doesn't fill up, and they have at least the steps that the refusals by count, by
+// share and by trial find.
 
 part of wp
 
@@ -73,7 +74,8 @@ proof fn checks_are_run(method: Method, identifiers: Identifiers, probes: [Probe
   }
 }
 
-// Tests that run the checks of all of W also run those of the words that were chosen first.
+// Why the refusal by trial is right: tests that run the checks of all of W also run those of the
+// words that were chosen first.
 proof fn early_checks_are_run(method: Method, probes: [Probe], words: [Word]) {
   require method.has_probes(probes, words), lead_to_their_states(method.model, probes, words)
 
@@ -90,7 +92,7 @@ proof fn early_checks_are_run(method: Method, probes: [Probe], words: [Word]) {
   }
 }
 
-// What the first early refusal counts: the outer probes, at `extra_states + 1` steps each.
+// The steps that the refusal by count adds up: the outer probes, at `extra_states + 1` steps each.
 spec fn least_steps(model: Machine, extra_states: Size) -> Int {
   first_steps = model.size() * model.input_count - (model.size() - 1)
   first_steps * model.input_count.power(extra_states) * (extra_states + 1)
@@ -172,7 +174,7 @@ proof fn probe_is_checked(
   claim every suffix in method.checks(identifiers, word, further) { covers(tests, word + suffix) }
 }
 
-// What the second early refusal counts.
+// Why the refusal by share is right.
 proof fn w_fits_in_each_share(method: Method, branches: [Word], max_steps: Int) {
   require method.extra_states >= 0,
     are_apart(branches),

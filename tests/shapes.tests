@@ -1,5 +1,5 @@
 // Tries larger machines than a Recipe gives, in the shapes that strain the partition, the choice of
-// W and the two early refusals. No proof says that these end without a panic.
+// W and the refusals by count, by share and by trial. No proof says that these end without a panic.
 
 import conformance { Model, SuiteTooLarge, explore }
 import random
@@ -82,7 +82,7 @@ test "a larger machine keeps one state for each behaviour" (design: Design) {
   expect model_of(written).state_count() == written.minimal().rows.size
 }
 
-// Here the first early refusal's count is the suite's very size, so it has no room to be wrong.
+// Here the refusal by count finds the suite's very size, so it has no room to be wrong.
 test "a machine with one state fits in just the steps of its outer probes" {
   (input_count, extra_states) = (each(1, 2, 7, 30), each(0, 1, 2))
   model = explore(0, List.filled_by(input_count, input => input), (state, input) => (state, input))
