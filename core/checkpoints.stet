@@ -6,10 +6,13 @@ import ./machine { Machine, Word }
 // Only words whose sizes are multiples of this are kept, which costs a few steps and saves memory.
 const spacing = 16
 
-// Long words are kept further apart, or else memory would grow with the square of the states.
+// Long words are kept further apart, or else memory would grow with the square of the states. The
+// gap between them doubles whenever a word is longer than this many gaps.
+const max_gaps = 256
+
 fn is_kept(size: Size) -> Bool {
   var gap = spacing
-  while gap * 256 < size { gap *= 2 }
+  while gap * max_gaps < size { gap *= 2 }
   size % gap == 0
 }
 

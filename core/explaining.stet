@@ -8,7 +8,7 @@ import ./explanation { Diagnosis, Disagreement, Explanation, InvalidTest, Suspec
 import ./faults {
   Fault, are_runs_of, extend_outputs, fault_acts_as_change, fault_explains_as_change,
 }
-import ./follow_up { tell_apart, telling_words }
+import ./follow_up { tell_apart, follow_up_words }
 import ./machine { AnyWord, Word, start_state }
 import ./numbering { Numbering }
 import ./runs { Run, first_conflict }

@@ -125,7 +125,7 @@ pub proof fn follow_up_shows_difference<Input: Owned + Copy + Equal, Output: Own
       and diagnosis.suspects.find_where(suspect => fault_of(suspect) == one) is some(a)
       and diagnosis.suspects.find_where(suspect => fault_of(suspect) == other) is some(b)
       and explanation.follow_up(max_steps) returns more {
-    spec words = telling_words(model.machine, diagnosis.changes, max_steps)
+    spec words = follow_up_words(model.machine, diagnosis.changes, max_steps)
     spec word = AnyWord { inputs: model.word_for(inputs) }
     spec first = diagnosis.changes[a].on(model.machine)
     spec second = diagnosis.changes[b].on(model.machine)

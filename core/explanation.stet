@@ -3,7 +3,7 @@
 part report
 
 import ./changes { Change }
-import ./follow_up { telling_words }
+import ./follow_up { follow_up_words }
 import ./quoting { quoted }
 import ./state_names { Route }
 import ./suite { Suite }
@@ -109,7 +109,7 @@ pub fn Explanation.follow_up<Input: Owned + Copy, Output: Owned + Copy>(
 ) -> Suite<Input, Output> fails FollowUpTooLarge {
   claim if succeeds { result.tests.sum(case => case.inputs.size) <= max_steps }
   claim if succeeds and self is :faulty(diagnosis) {
-    words = telling_words(diagnosis.model.machine, diagnosis.changes, max_steps)
+    words = follow_up_words(diagnosis.model.machine, diagnosis.changes, max_steps)
     result.tests.size == words.size and every at, case in result.tests {
       diagnosis.model.spells(words[at], case.inputs)
         and diagnosis.model.answers(words[at], case.expected)
@@ -117,7 +117,7 @@ pub fn Explanation.follow_up<Input: Owned + Copy, Output: Owned + Copy>(
   }
 
   :faulty(diagnosis) = self else return Suite { tests: [] }
-  words = telling_words(diagnosis.model.machine, diagnosis.changes, max_steps) catch _ {
+  words = follow_up_words(diagnosis.model.machine, diagnosis.changes, max_steps) catch _ {
     fail FollowUpTooLarge { max_steps }
   }
 

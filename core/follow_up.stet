@@ -1,9 +1,8 @@
 // Chooses tests that tell suspects apart.
 
 import ./changes { Change }
-import ./comparer { Comparer }
+import ./comparing { Comparer, like_targets }
 import ./covering { covers_all }
-import ./likeness { like_targets }
 import ./machine { Machine, Word, runs_in_two_parts, same_outputs_in_parts, start_state }
 import ./word_tree { Full, WordTree, root }
 
@@ -11,8 +10,9 @@ import ./word_tree { Full, WordTree, root }
 // last word left the changed machine.
 data Rival { change: Change, group: Size = 0, state: Size = start_state }
 
-// Each word splits a group, so there are fewer words than suspects.
-pub fn telling_words(machine: Machine, suspects: [Change], max_steps: Size) -> List<Word>
+// Returns the inputs of each test. Each word splits a group, so there are fewer words than
+// suspects.
+pub fn follow_up_words(machine: Machine, suspects: [Change], max_steps: Size) -> List<Word>
     fails Full {
   require every change in suspects { change.is_for(machine) }
 
@@ -74,14 +74,11 @@ fn settle_ties(machine: Machine, edit rivals: List<Rival>) -> Word? {
     if is_spare[at] { continue }
     first = firsts.get_or_insert(rival.group, at)
     if first == at { continue }
-    word = comparer.parting_word(machine, rivals[first].change, rival.change)
+    word = comparer.telling_word(machine, rivals[first].change, rival.change)
     if word is not none { break }
     is_spare[at] = true
-
-    // Finding like targets goes through the whole machine, so it waits until comparing has too.
-    if comparer.work > machine.size() * machine.input_count {
+    if comparer.take_turn_to_minimise(machine) {
       spare_like_targets(machine, rivals, at, edit is_spare)
-      comparer.work = 0
     }
   }
 

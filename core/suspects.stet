@@ -7,8 +7,8 @@
 part survivors, suspects_terms
 
 import ./changes { Change, Site }
+import ./comparing { are_alike, is_worth_minimising, like_targets }
 import ./leaps { Beat, after_beats, leap_through, leaps_for }
-import ./likeness { like_targets, telling_word }
 import ./machine { Machine, Transition, start_state }
 import ./runs { Run }
 
@@ -218,7 +218,7 @@ fn try_targets(
     }
 
     is_found[target] = true
-    if is_worth_comparing(machine, work) and not untried.is_empty() {
+    if is_worth_minimising(machine, work) and not untried.is_empty() {
       is_like = like_targets(machine, change)
       prove every other in 0..machine.size() {
         if is_like[other] { is_suspect(machine, runs, Change { site, target: other }) }
@@ -266,9 +266,9 @@ fn contradiction(
 
     if not gives_rest(machine, change, runs[run], first_step) { return run }
     steps += runs[run].inputs.size - first_step
-    if is_worth_comparing(machine, steps)
+    if is_worth_minimising(machine, steps)
         and uncompared.take() is some(suspect)
-        and telling_word(machine, suspect, change) is none {
+        and are_alike(machine, suspect, change) {
       // It behaves like a suspect, so it gives the remaining runs too.
       break
     }
@@ -276,12 +276,6 @@ fn contradiction(
 
   work += steps
   none
-}
-
-// Comparing machines takes about as long as 30 steps for each transition. It waits until that many
-// steps have been tried, so it can't add much to the time even if it never helps.
-fn is_worth_comparing(machine: Machine, steps: Int) -> Bool {
-  steps > 30 * machine.size() * machine.input_count
 }
 
 // Whether the changed machine gives a run's outputs from the step where it takes the change.

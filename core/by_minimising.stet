@@ -1,12 +1,10 @@
-// Finds out whether changes to a machine behave alike.
+// Compares changes by sorting all the states of their machines into blocks that behave alike.
 
-import ./changes { Change }
-import ./machine { AnyWord, Machine, Transition, Word, start_state }
-import ./partition { Partition }
+part of comparing
 
 // Returns a shortest word that gets different outputs from the two changed machines, or none if
 // they behave alike.
-pub fn telling_word(machine: Machine, one: Change, other: Change) -> Word? {
+fn word_by_minimising(machine: Machine, one: Change, other: Change) -> Word? {
   claim if result is none { one.on(machine).behaves_like(other.on(machine)) }
 
   both = side_by_side(one.applied_to(machine), other.applied_to(machine))
@@ -24,32 +22,6 @@ pub fn telling_word(machine: Machine, one: Change, other: Change) -> Word? {
   }
 
   partition.separating_word(both, start_state, other_start)
-}
-
-// Says of each state whether it's like the change's target in the changed machine. The change would
-// behave just the same with any of those as its target.
-pub fn like_targets(machine: Machine, change: Change) -> List<Bool> {
-  claim result.size == machine.size() and every target, is_like in result {
-    if is_like {
-      Change { ..change, target }.on(machine).behaves_like(change.on(machine))
-    }
-  }
-
-  block_of = checked_partition(change.applied_to(machine)).block_of
-  prove every target, block in block_of {
-    if block == block_of[change.target] {
-      Change { ..change, target }.on(machine).behaves_like(change.on(machine))
-    }
-  } by {
-    matched_machines_are_alike(
-      Change { ..change, target }.on(machine),
-      block_of,
-      change.on(machine),
-      block_of,
-    )
-  }
-
-  block_of.map(block => block == block_of[change.target])
 }
 
 // The partition is only proved not to split too much. That it splits enough is checked.

@@ -1,6 +1,5 @@
 import random
 import ../tests/machines { Recipe, Table, behave_alike }
-import ./machine { Transition }
 
 fn machine_of(written: Table) -> Machine {
   rows = written.rows.map(row => row.map(((target, output)) => Transition { target, output }))
@@ -15,7 +14,7 @@ fn with_change(written: Table, change: Change) -> Table {
 
 fn expect_right_answer(written: Table, one: Change, other: Change, edit comparer: Comparer) {
   (first, second) = (with_change(written, one), with_change(written, other))
-  match comparer.parting_word(machine_of(written), one, other) {
+  match comparer.telling_word(machine_of(written), one, other) {
     none => expect behave_alike(first, 0, second, 0)
     some(word) =>
       expect first.run(word.map(input => Int(input))) != second.run(word.map(input => Int(input)))
@@ -48,5 +47,5 @@ test "it doesn't try every pair of states" {
   other = Change { site: Site { state: 19, input: 0, output: 0 }, target: 0 }
   var comparer = Comparer.new()
   expect_right_answer(Table { rows }, one, other, edit comparer)
-  expect comparer.work < 200
+  expect comparer.pair_steps < 200
 }

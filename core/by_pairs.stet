@@ -1,11 +1,13 @@
-// Compares two changes to a machine, by following them only from where they part.
+// Compares two changes by following the pairs of states that their machines can be in at once.
 //
 // The two changed machines are in the same state until one takes its change. They often meet again
-// soon after, so this can take a few steps where `telling_word` goes through both whole machines.
+// soon after, so this can take a few steps where minimising goes through both whole machines.
 
-import ./changes { Change, Site }
-import ./likeness { telling_word }
-import ./machine { AnyWord, Machine, Word, start_state }
+part of comparing
+
+// There can be as many pairs as the square of the states. Past this many for each state, minimising
+// is quicker.
+const max_pairs_per_state = 4
 
 // How a search first came to a state, or to a pair of them.
 data Way { from: Size, input: Size }
@@ -17,37 +19,6 @@ data CommonGround { one: Site, other: Site, is_reached: List<Bool>, ways: List<W
 // The states that two changed machines can be in at once, off their common ground. It begins with
 // the sites, which have no way.
 type Pairs = Map<(Size, Size), Way?>
-
-pub type Comparer {
-  // That of the last two changes, since the next two are usually at the same sites.
-  ground: CommonGround? = none,
-  // How many steps it has tried.
-  pub work: Int = 0,
-}
-
-pub spec fn Comparer.is_for(self, machine: Machine) -> Bool {
-  if @ground is some(ground) { ground.is_in(machine) } else { true }
-}
-
-pub fn Comparer.new() -> Comparer { Comparer {} }
-
-// Returns a word that gets different outputs from the two changed machines, or none if they behave
-// alike.
-pub fn Comparer.parting_word(edit self, machine: Machine, one: Change, other: Change) -> Word? {
-  proved require @is_for(machine) and one.is_for(machine) and other.is_for(machine)
-
-  claim @is_for(machine)
-  claim if result is none { one.on(machine).behaves_like(other.on(machine)) }
-
-  ground = match @ground.take() {
-    some(last) if last.one == one.site and last.other == other.site => last
-    else => CommonGround.of(machine, one.site, other.site)
-  }
-
-  word = ground.parting_word(machine, one, other, edit @work)
-  @ground = ground
-  word
-}
 
 fn CommonGround.of(machine: Machine, one: Site, other: Site) -> CommonGround {
   claim result.is_in(machine) and result.one == one and result.other == other
@@ -82,12 +53,13 @@ fn CommonGround.of(machine: Machine, one: Site, other: Site) -> CommonGround {
   CommonGround { one, other, is_reached, ways }
 }
 
-fn CommonGround.parting_word(
+// Adds the steps that it tries to `pair_steps`.
+fn CommonGround.word_by_pairs(
   self,
   machine: Machine,
   one: Change,
   other: Change,
-  edit work: Int,
+  edit pair_steps: Int,
 ) -> Word? {
   proved require @is_in(machine) and @one == one.site and @other == other.site
   proved require one.is_for(machine) and other.is_for(machine)
@@ -109,10 +81,11 @@ fn CommonGround.parting_word(
       )
     }
 
-    // There can be as many pairs as the square of the states. By now, minimising is quicker.
-    if done > 4 * machine.size() { return telling_word(machine, one, other) }
+    if done > max_pairs_per_state * machine.size() {
+      return word_by_minimising(machine, one, other)
+    }
 
-    work += machine.input_count
+    pair_steps += machine.input_count
     pair = pairs.key_at(done)
     for input in 0..machine.input_count {
       invariant done < pairs.size and pairs.key_at(done) == pair and @has_sites(pairs)
