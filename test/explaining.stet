@@ -2,20 +2,7 @@
 
 import conformance { Explanation, Suite, Test }
 import random
-
-data WrongAnswer { about: Text }
-data TooSlow { about: Text, took: Duration }
-
-// Each check needs a few seconds at most, so this leaves room for a slow or busy machine.
-const patience = 60s
-
-fn timed<E>(name: Str, check: fn() -> Bool fails E) fails E | WrongAnswer | TooSlow {
-  began = Clock.monotonic()
-  if not check() { fail WrongAnswer { about: name } }
-  took = Clock.monotonic() - began
-  Console.print("{name}: {took}")
-  if took > patience { fail TooSlow { about: name, took } }
-}
+import ./support/harness { timed }
 
 fn shift(state: Int, input: Int) -> (Int, Int) {
   next = (4 * state + input) % 5003

@@ -2,16 +2,7 @@
 
 import conformance { Explanation, Suite, Test, explore }
 import random
-import unix { Process }
-
-data WrongAnswer { about: Text }
-data TooSlow { about: Text, took: Duration, allowed: Duration }
-
-// The processor's time, which a busy machine adds little to.
-fn time_used() -> Duration {
-  :ok(user, system, _) = Process.resource_usage() else panic("its own usage can be read")
-  Duration.from_ms((user + system) / 1000)
-}
+import ./support/harness { WrongAnswer, expect_within, usage }
 
 fn suspect_count(explanation: Explanation<Int, Int>) -> Size {
   if explanation is :faulty(diagnosis) { diagnosis.suspects.size } else { 0 }
@@ -24,13 +15,12 @@ fn prompt_follow_up(
   explanation: Explanation<Int, Int>,
   besides: Duration,
 ) -> Suite<Int, Int> {
-  began = time_used()
+  began = usage().processor_time
   more = explanation.follow_up(max_steps: 10_000_000)
-  took = time_used() - began
+  took = usage().processor_time - began
   (suspects, steps) = (suspect_count(explanation), more.step_count())
   allowed = besides + 1us * suspects * steps / 5
-  Console.print("{name}: {suspects} suspects, {steps} steps, in {took} of {allowed}")
-  if took > allowed { fail TooSlow { about: name, took, allowed } }
+  expect_within("{name}, {suspects} suspects, {steps} steps", took, allowed)
   more
 }
 
@@ -131,9 +121,9 @@ fn Ticker.check(self, from: Int, to: Int) -> Size {
 
   suite = model.suite(extra_states: 0, max_steps: 10_000_000)
   results = suite.tests.map(case => faulty.run(case.inputs) else panic("they have the same inputs"))
-  began = time_used()
+  began = usage().processor_time
   explanation = model.explain(suite, results)
-  more = prompt_follow_up(name, explanation, besides: time_used() - began + 200ms)
+  more = prompt_follow_up(name, explanation, besides: usage().processor_time - began + 200ms)
   if not more.tests.is_empty() { fail WrongAnswer { about: name } }
   suspect_count(explanation)
 }

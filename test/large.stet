@@ -1,20 +1,7 @@
 // Runs large models, of the shapes that are hardest for each stage.
 
 import conformance
-
-data WrongAnswer { about: Text }
-data TooSlow { about: Text, took: Duration }
-
-// Each check needs a few seconds at most, so this leaves room for a slow or busy machine.
-const patience = 60s
-
-fn timed<E>(name: Str, check: fn() -> Bool fails E) fails E | WrongAnswer | TooSlow {
-  began = Clock.monotonic()
-  if not check() { fail WrongAnswer { about: name } }
-  took = Clock.monotonic() - began
-  Console.print("{name}: {took}")
-  if took > patience { fail TooSlow { about: name, took } }
-}
+import ./support/harness { timed }
 
 // Goes to a state that looks random, with one bit of output.
 fn scramble(state: Int, input: Int, size: Int) -> (Int, Bool) {

@@ -3,10 +3,9 @@
 
 import conformance { Model, explore }
 import random
-import unix { Process }
+import ./support/harness { WrongAnswer, expect_within, usage }
 
-data WrongAnswer { max_steps: Size }
-data TooCostly { max_steps: Size, took: Duration, peak_bytes: Int }
+data TooMuchMemory { about: Text, peak_bytes: Int }
 
 // For each 10 million steps. The time is twice README.md's, to leave room for a slow machine.
 const allowed_time = 4s
@@ -55,28 +54,28 @@ fn fits(model: Model<Int, Bool>, extra_states: Size, max_steps: Size) -> Bool {
   true
 }
 
-// The processor's time, which a busy machine adds little to, and the peak of memory.
-fn usage() -> (Duration, Int) {
-  :ok(user, system, peak_bytes) = Process.resource_usage() else panic("its own usage can be read")
-  (Duration.from_ms((user + system) / 1000), peak_bytes)
-}
-
 // The peak never falls, so the limits have to come in rising order.
 fn expect_cheap_refusal(name: Str, model: Model<Int, Bool>, extra_states: Size, millions: Size) {
   max_steps = millions * 1_000_000
-  (began, _) = usage()
-  if fits(model, extra_states, max_steps) { fail WrongAnswer { max_steps } }
-  (ended, peak_bytes) = usage()
-  took = ended - began
-  Console.print("{name}, {millions} million steps: {took}, {peak_bytes / 1_000_000} MB")
-  if took > allowed_time * millions / 10 or peak_bytes > allowed_bytes * millions / 10 {
-    fail TooCostly { max_steps, took, peak_bytes }
+  about = "{name}, {millions} million steps"
+  before = usage()
+  if fits(model, extra_states, max_steps) { fail WrongAnswer { about } }
+  after = usage()
+  took = after.processor_time - before.processor_time
+  expect_within("{about}, {after.peak_bytes / 1_000_000} MB", took, allowed_time * millions / 10)
+  if after.peak_bytes > allowed_bytes * millions / 10 {
+    fail TooMuchMemory { about, peak_bytes: after.peak_bytes }
   }
 }
 
 fn main() {
-  if not fits(timer(600), 0, 589_055) { fail WrongAnswer { max_steps: 589_055 } }
-  if fits(timer(600), 0, 589_054) { fail WrongAnswer { max_steps: 589_054 } }
+  if not fits(timer(600), 0, 589_055) {
+    fail WrongAnswer { about: "ten minutes, with just enough steps" }
+  }
+
+  if fits(timer(600), 0, 589_054) {
+    fail WrongAnswer { about: "ten minutes, with a step too few" }
+  }
 
   var rng = random.new(1)
   for press in Press.all {

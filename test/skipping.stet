@@ -3,12 +3,7 @@
 
 import conformance { Model, Suite, Test, explore, explore_by_equality }
 import random
-
-data WrongAnswer { about: Text }
-data TooSlow { about: Text, took: Duration }
-
-// Each check needs a few seconds at most, so this leaves room for a slow or busy machine.
-const patience = 60s
+import ./support/harness { WrongAnswer, TooSlow, timed }
 
 // Passes all of the usual suite but each thousandth test, in no order, and expects just those back.
 fn expect_thousandths<Input: Equal + Copy + Owned, Output: Equal + Copy + Owned, E>(
@@ -24,11 +19,10 @@ fn expect_thousandths<Input: Equal + Copy + Owned, Output: Equal + Copy + Owned,
   var rng = random.new(1)
   rng.shuffle(edit passed)
 
-  began = Clock.monotonic()
-  if remaining(left.step_count(), passed) != left { fail WrongAnswer { about: name } }
-  took = Clock.monotonic() - began
-  Console.print("{name}: {usual.step_count().with_commas()} steps, in {took}")
-  if took > patience { fail TooSlow { about: name, took } }
+  timed(
+    "{name}, {usual.step_count().with_commas()} steps",
+    () => remaining(left.step_count(), passed) == left,
+  )
 
   _ = remaining(left.step_count() - 1, passed) catch _ { return }
   fail WrongAnswer { about: "{name}, with a step too few" }

@@ -3,13 +3,12 @@
 
 import conformance
 import random
+import ./support/harness { expect_within }
 
 const max_steps = 3_000_000
 
 // How many times as long as the yardstick a call may take.
 const leeway = 8
-
-data TooSlow { seed: Int, took: Duration, allowed: Duration }
 
 // What a chain does with an input that isn't the next of its code.
 type Slip = restart | stay | step_back
@@ -74,8 +73,7 @@ fn expect_prompt_answer(seed: Int, input_count: Size, step: pure fn(Int, Int) ->
   began = Clock.monotonic()
   answer = "{model.suite(extra_states: 0, max_steps).step_count()} steps" catch _ { "refused" }
   took = Clock.monotonic() - began
-  Console.print("{seed}: {model.state_count()} states, {answer}, in {took} of {allowed}")
-  if took > allowed { fail TooSlow { seed, took, allowed } }
+  expect_within("seed {seed}, {model.state_count()} states, {answer}", took, allowed)
 }
 
 fn main() {
