@@ -3,36 +3,16 @@
 import conformance { Explanation, Suite, Test }
 import random
 import ./support/harness { timed }
+import ./support/models { count, hold, run, shift }
 
-fn shift(state: Int, input: Int) -> (Int, Int) {
-  next = (4 * state + input) % 5003
-  (next, next % 3)
-}
+fn counter(state: Int, amount: Int) -> (Int, Int) { count(state, amount, 1000) }
+fn button(ticks: Int, input: Int) -> (Int, Int) { hold(ticks, input, 1000) }
 
-// Only shows where it is when it wraps round.
-fn count(state: Int, amount: Int) -> (Int, Int) {
-  ((state + amount) % 1000, Int(state + amount == 1000))
-}
-
-// The same with one input, so its suite is one test.
-fn tick(state: Int, _input: Int) -> (Int, Int) { ((state + 1) % 5000, Int(state == 4999)) }
-
-// A button, which says as it's released whether it was held for long enough.
-fn hold(ticks: Int, input: Int) -> (Int, Int) {
-  if input == 0 { (min(ticks + 1, 999), 0) } else { (0, Int(ticks == 999)) }
-}
+// A counter with one input, so its suite is one test.
+fn tick(state: Int, _input: Int) -> (Int, Int) { count(state, 1, 5000) }
 
 // No two of its transitions have the same output.
 fn echo(state: Int, input: Int) -> (Int, Int) { ((state + input) % 500, state * 1000 + input) }
-
-fn run(inputs: [Int], step: fn(Int, Int) -> (Int, Int)) -> List<Int> {
-  var state = 0
-  inputs.map(input => {
-    (next, output) = step(state, input)
-    state = next
-    output
-  })
-}
 
 // One transition goes to the wrong state, but still gives the right output.
 data Fault { state: Int, input: Int, next: Int }
@@ -81,16 +61,16 @@ fn main() {
 
   // Any tick could have gone back, or nowhere, and the last one could have gone anywhere.
   timed("a counter that never wraps round", () => {
-    has_like_suspects(explain(2, count, Fault { state: 600, input: 1, next: 200 }), 500_500)
+    has_like_suspects(explain(2, counter, Fault { state: 600, input: 1, next: 200 }), 500_500)
   })
 
   timed("a button that's never held for long enough", () => {
-    has_like_suspects(explain(2, hold, Fault { state: 600, input: 0, next: 200 }), 500_500)
+    has_like_suspects(explain(2, button, Fault { state: 600, input: 0, next: 200 }), 500_500)
   })
 
   // Any tick but the last five could have skipped five.
   timed("a counter that skips", () => {
-    has_like_suspects(explain(2, count, Fault { state: 600, input: 1, next: 606 }), 995)
+    has_like_suspects(explain(2, counter, Fault { state: 600, input: 1, next: 606 }), 995)
   })
 
   timed("a clock that skips", () => {

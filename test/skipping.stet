@@ -4,6 +4,7 @@
 import conformance { Model, Suite, Test, explore, explore_by_equality }
 import random
 import ./support/harness { WrongAnswer, TooSlow, timed }
+import ./support/models { hold, shift }
 
 // Passes all of the usual suite but each thousandth test, in no order, and expects just those back.
 fn expect_thousandths<Input: Equal + Copy + Owned, Output: Equal + Copy + Owned, E>(
@@ -40,16 +41,6 @@ fn check_compared<Input: Equal + Copy + Owned>(name: Str, model: Model<Input, In
   })
 }
 
-fn shift(state: Int, input: Int) -> (Int, Int) {
-  next = (4 * state + input) % 5003
-  (next, next % 3)
-}
-
-// A button, which says as it's released whether it was held for long enough.
-fn hold(ticks: Int, input: Int) -> (Int, Int) {
-  if input == 0 { (min(ticks + 1, 999), 0) } else { (0, Int(ticks == 999)) }
-}
-
 // Only its last input moves it, and it shows where it is.
 fn climb(state: Int, is_last: Bool, size: Int) -> (Int, Int) {
   ((state + Int(is_last)) % size, state)
@@ -64,7 +55,10 @@ fn main() {
   }
 
   check_hashed("5,003 states", shifter)
-  check_hashed("a button held for 1,000 ticks", explore(0, [0, 1], hold))
+  check_hashed(
+    "a button held for 1,000 ticks",
+    explore(0, [0, 1], (at, input) => hold(at, input, 1000)),
+  )
 
   numbers = List.filled_by(65_536, input => input)
   check_hashed("65,536 inputs", explore(0, numbers, (at, input) => climb(at, input == 65_535, 8)))

@@ -1,7 +1,9 @@
-// Runs large models, of the shapes that are hardest for each stage.
+// Explores large models and writes or refuses their suites, for the shapes that are hardest for
+// each stage.
 
 import conformance
 import ./support/harness { timed }
+import ./support/models { count, hold, run }
 
 // Goes to a state that looks random, with one bit of output.
 fn scramble(state: Int, input: Int, size: Int) -> (Int, Bool) {
@@ -10,20 +12,9 @@ fn scramble(state: Int, input: Int, size: Int) -> (Int, Bool) {
   (Int(mixed >> 24) % size, mixed >> 63 == 0)
 }
 
-// Only shows where it is when it wraps round.
-fn count(state: Int, amount: Int, size: Int) -> (Int, Bool) {
-  ((state + amount) % size, state + amount == size)
-}
-
 // Only shows where it is when the input names its state, so W needs a word for each state.
 fn guess(state: Int, input: Int, size: Int) -> (Int, Bool) {
   ((state + input) % size, state == input)
-}
-
-// A button, which says as it's released whether it was held for long enough. Each state needs a
-// word of W to itself, and all of those begin with a long run of ticks.
-fn hold(ticks: Int, input: Int, size: Int) -> (Int, Bool) {
-  if input == 0 { (min(ticks + 1, size - 1), false) } else { (0, ticks == size - 1) }
 }
 
 // A combination lock, which starts again at a wrong bit. Each state needs a word of W to itself,
@@ -33,22 +24,22 @@ fn unlock(entered: Int, bit: Int, size: Int) -> (Int, Bool) {
   ((entered + 1) % size, entered == size - 1)
 }
 
-fn is_sound(inputs: [Int], step: pure fn(Int, Int) -> (Int, Bool), extra_states: Size) -> Bool {
+fn is_sound<Output: Key + Copy + Owned>(
+  inputs: [Int],
+  step: pure fn(Int, Int) -> (Int, Output),
+  extra_states: Size,
+) -> Bool {
   suite = conformance.explore(0, inputs, step).suite(extra_states, max_steps: 200_000_000)
   Console.print("{suite.tests.size.with_commas()} tests, {suite.step_count().with_commas()} steps")
-  results = suite.tests.map(case => {
-    var state = 0
-    case.inputs.map(input => {
-      (next, output) = step(state, input)
-      state = next
-      output
-    })
-  })
-
+  results = suite.tests.map(case => run(case.inputs, step))
   suite.step_count() > 0 and suite.first_mismatch(results) is none
 }
 
-fn is_refused(inputs: [Int], step: pure fn(Int, Int) -> (Int, Bool), extra_states: Size) -> Bool {
+fn is_refused<Output: Key + Copy + Owned>(
+  inputs: [Int],
+  step: pure fn(Int, Int) -> (Int, Output),
+  extra_states: Size,
+) -> Bool {
   model = conformance.explore(0, inputs, step)
   _ = model.suite(extra_states, max_steps: 10_000_000) catch _ { return true }
   false
