@@ -1,10 +1,6 @@
 import random
 import ../tests/machines { Recipe, Table, behave_alike }
-
-fn machine_of(written: Table) -> Machine {
-  rows = written.rows.map(row => row.map(((target, output)) => Transition { target, output }))
-  Machine { input_count: written.inputs().size, rows }
-}
+import ./sample_machines { machine_of }
 
 fn with_change(written: Table, change: Change) -> Table {
   var changed = copy written

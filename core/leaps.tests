@@ -1,5 +1,5 @@
-import ../conformance { explore }
 import ../tests/machines { Recipe }
+import ../tests/models { model_of }
 
 test "leaping ends where taking each step does" (
   recipe: Recipe,
@@ -7,8 +7,7 @@ test "leaping ends where taking each step does" (
   count: u8,
 ) {
   if recipe.input_count == 0 { return }
-  written = recipe.table()
-  machine = explore(0, written.inputs(), (state, input) => written.step(state, input)).machine
+  machine = model_of(recipe.table()).machine
   site = Site {
     state: Int(picks.0) % machine.size(),
     input: Int(picks.1) % recipe.input_count,

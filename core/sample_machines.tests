@@ -1,14 +1,15 @@
 // Numbered machines that the tests of several modules share.
 
-import ../tests/machines { Recipe }
+import ../tests/machines { Recipe, Table }
 import ./machine { Machine, Transition }
 import ./minimise { minimise }
 
-pub fn minimal_machine(recipe: Recipe) -> Machine {
-  rows =
-    recipe.table().rows.map(row => row.map(((target, output)) => Transition { target, output }))
-  minimise(Machine { input_count: recipe.input_count, rows })
+pub fn machine_of(written: Table) -> Machine {
+  rows = written.rows.map(row => row.map(((target, output)) => Transition { target, output }))
+  Machine { input_count: written.inputs().size, rows }
 }
+
+pub fn minimal_machine(recipe: Recipe) -> Machine { minimise(machine_of(recipe.table())) }
 
 // It counts its second input up to the size, and only gives an output of 1 as it wraps round.
 pub fn counter(size: Size) -> Machine {

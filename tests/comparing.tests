@@ -1,5 +1,6 @@
-import conformance { Mismatch, Suite, Test, explore }
-import ./machines { Recipe }
+import conformance { Mismatch, Suite, Test }
+import ./machines { Recipe, UpToOneExtra }
+import ./models { model_of }
 
 type Letter = a | b | c
 
@@ -43,15 +44,13 @@ test "only the expected results pass" (expected: List<List<Bool>>, results: List
   expect (suite.first_mismatch(results) is none) == (results == expected)
 }
 
-type ExtraStates = Int where 0 <= it <= 1
-
 test "replaying a mismatch's inputs shows the fault at the last of them, and no sooner" (
   recipe: Recipe,
   seed: u32,
-  extra_states: ExtraStates,
+  extra_states: UpToOneExtra,
 ) {
   (written, other) = (recipe.table(), Recipe { ..recipe, seed }.table())
-  model = explore(0, written.inputs(), (state, input) => written.step(state, input))
+  model = model_of(written)
   suite = model.suite(extra_states, max_steps: 1_000_000)
   mismatch = suite.first_mismatch(suite.tests.map(case => other.run(case.inputs))) else return
 

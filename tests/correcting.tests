@@ -1,15 +1,15 @@
 // Corrects generated models, and compares what remains of their suites with a slow, plain reading
 // of the rule.
 
-import conformance { Model, Suite, SuiteTooLarge, Test, explore }
+import conformance { Suite, SuiteTooLarge, Test }
 import random
-import ./machines { Recipe, Table, behave_alike }
+import ./machines { Recipe, Table, UpToOneExtra, behave_alike }
+import ./models { model_of }
 
 type Correction = nothing | one_transition | one_more_input | one_less_input | unrelated
-type ExtraStates = Int where 0 <= it <= 1
 
 // The earlier model comes from the recipe, and the implementation behaves like it.
-data History { recipe: Recipe, correction: Correction, earlier_extra_states: ExtraStates }
+data History { recipe: Recipe, correction: Correction, earlier_extra_states: UpToOneExtra }
 
 fn History.corrected(self) -> Table {
   var rng = random.new(@recipe.seed), written = @recipe.table()
@@ -47,10 +47,6 @@ fn History.passed(self) -> List<Test<Int, Int>> {
   passed
 }
 
-fn model_of(written: Table) -> Model<Int, Int> {
-  explore(0, written.inputs(), (state, input) => written.step(state, input))
-}
-
 fn begins_with(longer: Test<Int, Int>, case: Test<Int, Int>) -> Bool {
   longer.inputs.first_items(case.inputs.size) == case.inputs
     and longer.expected.first_items(case.expected.size) == case.expected
@@ -58,7 +54,7 @@ fn begins_with(longer: Test<Int, Int>, case: Test<Int, Int>) -> Bool {
 
 test "what remains is the usual suite less the passed tests, and just that has to fit" (
   history: History,
-  extra_states: ExtraStates,
+  extra_states: UpToOneExtra,
 ) {
   (model, passed) = (model_of(history.corrected()), history.passed())
   usual = model.suite(extra_states, 1_000_000).tests
@@ -86,7 +82,7 @@ test "shuffling and repeating the passed tests changes nothing" (history: Histor
 
 test "an implementation that a correction makes wrong fails a test that remains" (
   recipe: Recipe,
-  earlier_extra_states: ExtraStates,
+  earlier_extra_states: UpToOneExtra,
 ) {
   history = History { recipe, correction: each(:one_transition, :unrelated), earlier_extra_states }
   (implementation, corrected) = (recipe.table(), history.corrected())

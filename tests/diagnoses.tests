@@ -1,7 +1,7 @@
 // Examples of faulty runs.
 
 import conformance { Diagnosis, Explanation, Suite, Test, explore, explore_by_equality }
-import ./turnstile { Action, explained, turnstile }
+import ./turnstile { explained, turnstile }
 
 fn diagnosis_of<Input: Owned, Output: Owned>(
   take explanation: Explanation<Input, Output>,
@@ -152,7 +152,7 @@ test "a route prefers the input that was listed first, and is of the minimised m
 }
 
 test "an output that the model never gives can be a suspect's, even a NaN" {
-  odd = each(2.0, F64.infinity() - F64.infinity())
+  odd = each(2.0, F64.nan())
   model = explore_by_equality(0, [1.0], (state, input) => (state, input))
   twice = Suite { tests: model.suite(1, 100).tests + model.suite(1, 100).tests }
   diagnosis = diagnosis_of(model.explain_by_equality(twice, [[odd, odd], [odd]]))

@@ -1,5 +1,6 @@
 import conformance { NotEqualToItself, TooManyStates, explore, explore_by_equality }
 import ./machines { Recipe }
+import ./models { model_of }
 
 fn count_to_five(count: Int, amount: Int) -> (Int, Text) {
   next = (count + amount) % 5
@@ -47,7 +48,7 @@ test "a model whose states never run out is refused at the limit" {
 
 test "a model behaves like its step function" (recipe: Recipe, picks: List<u8>) {
   written = recipe.table()
-  model = explore(0, written.inputs(), (state, input) => written.step(state, input))
+  model = model_of(written)
   expect model.explored_state_count == written.reachable_states().size
 
   if recipe.input_count == 0 { return }
@@ -120,7 +121,7 @@ test "a refusal to explore says why" {
 }
 
 test "a NaN is accepted as the start, or as an input, which then equals no other" {
-  nan = F64.infinity() - F64.infinity()
+  nan = F64.nan()
   from_nan = explore_by_equality(nan, [1.0], (state, input) => (input, state.is_nan()))
   expect from_nan.run([1.0, 1.0]) == [true, false]
 

@@ -1,14 +1,9 @@
 // Tries the guarantee itself: a suite passes an implementation just when it behaves like the model.
 
-import conformance { Model, Suite, explore }
+import conformance { Suite }
 import random
-import ./machines { Recipe, Table, behave_alike }
-
-type ExtraStates = Int where 0 <= it <= 2
-
-fn model_of(written: Table) -> Model<Int, Int> {
-  explore(0, written.inputs(), (state, input) => written.step(state, input))
-}
+import ./machines { Recipe, Table, UpToTwoExtra, behave_alike }
+import ./models { model_of }
 
 fn passes(suite: Suite<Int, Int>, implementation: Table) -> Bool {
   suite.tests.all(case => implementation.run(case.inputs) == case.expected)
@@ -61,7 +56,7 @@ fn add_twin(edit machine: Table, source: Int, input: Int) {
 
 test "every single fault is caught, even behind a chain of extra states" (
   recipe: Recipe,
-  extra_states: ExtraStates,
+  extra_states: UpToTwoExtra,
 ) {
   if recipe.input_count == 0 { return }
   written = recipe.table()

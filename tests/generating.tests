@@ -1,20 +1,11 @@
-import conformance { Model, SuiteTooLarge, Test, explore }
-import ./machines { Recipe }
-
-type Action = coin | push
-type ExtraStates = Int where 0 <= it <= 2
-
-// Its state is whether it has been paid, and its output is whether someone got through.
-fn turnstile(is_paid: Bool, action: Action) -> (Bool, Bool) {
-  match action {
-    :coin => (true, false)
-    :push => (false, is_paid)
-  }
-}
+import conformance { SuiteTooLarge, Test, explore }
+import ./machines { Recipe, UpToTwoExtra }
+import ./models { model_of }
+import ./turnstile { Action, turnstile }
 
 // The states' words are [] and [coin], and W is [push].
 test "a turnstile gets the suite that's worked out by hand" {
-  suite = explore(false, Action.all, turnstile).suite(extra_states: 0, max_steps: 8)
+  suite = turnstile().suite(extra_states: 0, max_steps: 8)
   expect suite.tests == [
     Test { inputs: [:push, :push], expected: [false, false] },
     Test { inputs: [:coin, :coin, :push], expected: [false, false, true] },
@@ -23,7 +14,7 @@ test "a turnstile gets the suite that's worked out by hand" {
 }
 
 test "a turnstile's tests for an extra state come in order" {
-  suite = explore(false, Action.all, turnstile).suite(extra_states: 1, max_steps: 100)
+  suite = turnstile().suite(extra_states: 1, max_steps: 100)
   expect suite.tests.map(case => case.inputs) == [
     [:push, :coin, :push],
     [:push, :push, :push],
@@ -35,7 +26,7 @@ test "a turnstile's tests for an extra state come in order" {
 }
 
 test "the order of the tests follows the order of the inputs" {
-  suite = explore(false, [Action.push, :coin], turnstile).suite(extra_states: 0, max_steps: 100)
+  suite = turnstile([Action.push, :coin]).suite(extra_states: 0, max_steps: 100)
   expect suite.tests.map(case => case.inputs)
     == [[:push, :push], [:coin, :push, :push], [:coin, :coin, :push]]
 }
@@ -49,7 +40,7 @@ test "a transition is only followed by what its own state needs" {
 }
 
 test "an input that's listed twice adds no tests" {
-  model = explore(false, [Action.coin, :push, :coin], turnstile)
+  model = turnstile([Action.coin, :push, :coin])
   expect model.suite(extra_states: 0, max_steps: 100).step_count() == 8
 }
 
@@ -59,7 +50,7 @@ test "a model with one state gets every word that's one longer than the allowanc
 }
 
 test "a model with no inputs needs no tests" {
-  model = explore(false, List<Action>(), turnstile)
+  model = turnstile([])
   expect model.suite(extra_states: each(0, 1 << 56), max_steps: 0).tests.is_empty()
 }
 
@@ -70,28 +61,25 @@ test "a model with one input gets one test, however long" {
 }
 
 test "a huge allowance is refused at once, whatever the limit" {
-  model = explore(false, Action.all.first_items(each(1, 2)), turnstile)
+  model = turnstile(Action.all.first_items(each(1, 2)))
   expect model.suite(extra_states: 1 << 56, max_steps: 1 << 56) fails SuiteTooLarge { .. }
-  expect explore(false, Action.all, turnstile)
-    .suite(extra_states: 60, max_steps: 1 << 56) fails SuiteTooLarge { extra_states: 60, .. }
+  expect turnstile().suite(extra_states: 60, max_steps: 1 << 56) fails SuiteTooLarge {
+    extra_states: 60,
+    ..,
+  }
 }
 
 expect "{SuiteTooLarge { extra_states: 1, max_steps: 5000 }}"
   == "a complete suite for 1 extra state needs more than 5,000 steps (max_steps)"
 
-fn model_of(recipe: Recipe) -> Model<Int, Int> {
+test "the step function passes every test" (recipe: Recipe, extra_states: UpToTwoExtra) {
   written = recipe.table()
-  explore(0, written.inputs(), (state, input) => written.step(state, input))
-}
-
-test "the step function passes every test" (recipe: Recipe, extra_states: ExtraStates) {
-  written = recipe.table()
-  suite = model_of(recipe).suite(extra_states, max_steps: 1_000_000)
+  suite = model_of(written).suite(extra_states, max_steps: 1_000_000)
   expect suite.tests.all(case => written.run(case.inputs) == case.expected)
 }
 
-test "no test is a prefix of another" (recipe: Recipe, extra_states: ExtraStates) {
-  suite = model_of(recipe).suite(extra_states, max_steps: 1_000_000)
+test "no test is a prefix of another" (recipe: Recipe, extra_states: UpToTwoExtra) {
+  suite = model_of(recipe.table()).suite(extra_states, max_steps: 1_000_000)
   words = suite.tests.map(case => case.inputs).sorted()
   for at in 1..words.size {
     expect words[at].first_items(words[at - 1].size) != words[at - 1]
@@ -100,9 +88,9 @@ test "no test is a prefix of another" (recipe: Recipe, extra_states: ExtraStates
 
 test "a suite that just fits is whole, and one step less is refused" (
   recipe: Recipe,
-  extra_states: ExtraStates,
+  extra_states: UpToTwoExtra,
 ) {
-  model = model_of(recipe)
+  model = model_of(recipe.table())
   suite = model.suite(extra_states, max_steps: 1_000_000)
   steps = suite.step_count()
   expect model.suite(extra_states, max_steps: steps) == suite

@@ -114,3 +114,7 @@ pub fn Recipe.table(self) -> Table {
 
   Table { rows }
 }
+
+// The allowances that a test generates. Each extra state multiplies its work.
+pub type UpToOneExtra = Int where 0 <= it <= 1
+pub type UpToTwoExtra = Int where 0 <= it <= 2

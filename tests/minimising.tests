@@ -1,5 +1,6 @@
 import conformance { explore }
 import ./machines { Recipe }
+import ./models { model_of }
 
 test "states that no output tells apart are merged" {
   model = explore(0, [1], (count, amount) => ((count + amount) % 12, count % 3 == 0))
@@ -18,7 +19,7 @@ test "states that only a long word tells apart are kept" {
 
 test "one state is left for each behaviour" (recipe: Recipe) {
   written = recipe.table()
-  model = explore(0, written.inputs(), (state, input) => written.step(state, input))
+  model = model_of(written)
   expect model.state_count() == written.minimal().rows.size
 }
 

@@ -1,9 +1,10 @@
 // Tries larger machines than a Recipe gives, in the shapes that strain the partition, the choice of
 // W and the refusals by count, by share and by trial. No proof says that these end without a panic.
 
-import conformance { Model, SuiteTooLarge, explore }
+import conformance { SuiteTooLarge, explore }
 import random
-import ./machines { Table }
+import ./machines { Table, UpToOneExtra }
+import ./models { model_of }
 
 type Shape =
   | scrambled
@@ -14,11 +15,15 @@ type Shape =
   // A state only shows itself when the input names it, so W has many words.
   | guessing
 
-type StateCount = Int where 1 <= it <= 80
-type InputCount = Int where 1 <= it <= 8
-type ExtraStates = Int where 0 <= it <= 1
+type LargerStateCount = Int where 1 <= it <= 80
+type LargerInputCount = Int where 1 <= it <= 8
 
-data Design { shape: Shape, state_count: StateCount, input_count: InputCount, seed: u32 }
+data Design {
+  shape: Shape,
+  state_count: LargerStateCount,
+  input_count: LargerInputCount,
+  seed: u32,
+}
 
 fn Design.table(self) -> Table {
   var rng = random.new(@seed), rows = List<List<(Int, Int)>>()
@@ -46,10 +51,6 @@ fn Design.table(self) -> Table {
   Table { rows }
 }
 
-fn model_of(written: Table) -> Model<Int, Int> {
-  explore(0, written.inputs(), (state, input) => written.step(state, input))
-}
-
 fn expect_exact_limit(design: Design, extra_states: Size) {
   written = design.table()
   model = model_of(written)
@@ -66,7 +67,7 @@ fn expect_exact_limit(design: Design, extra_states: Size) {
 
 test "a larger machine's suite is the same if it just fits, and refused otherwise" (
   design: Design,
-  extra_states: ExtraStates,
+  extra_states: UpToOneExtra,
 ) {
   set_time_limit(120s)
   expect_exact_limit(design, extra_states)

@@ -138,7 +138,7 @@ fn sees_nan(inputs: [F64]) -> Model<F64, Bool> {
 }
 
 test "a passed NaN is never recognised, however many the model has" {
-  nan = F64.infinity() - F64.infinity()
+  nan = F64.nan()
   passed = sees_nan([1.0, nan, nan]).suite(0, 100).tests
   expect sees_nan([1.0]).remaining_suite_by_equality(0, 0, passed).tests.is_empty()
 
@@ -165,7 +165,7 @@ fn commands_left(setting: Command, max_steps: Size, passed: [Test<Command, Bool>
 }
 
 test "tests of a new input that holds a NaN aren't skipped for those of another" {
-  nan = F64.infinity() - F64.infinity()
+  nan = F64.nan()
   passed = controller(:speed(nan)).suite(0, 100).tests
   expect passed.size == 3
   expect commands_left(:heat(nan), 6, passed)
@@ -174,7 +174,7 @@ test "tests of a new input that holds a NaN aren't skipped for those of another"
 }
 
 test "a passed test counts up to its first NaN, even if the model hasn't changed" {
-  speed = Command.speed(F64.infinity() - F64.infinity())
+  speed = Command.speed(F64.nan())
   passed =
     each(controller(speed).suite(0, 100).tests, [expecting([Command.poll, :poll, speed], "FFF")])
   expect commands_left(speed, 100, passed)
@@ -188,6 +188,6 @@ test "a passed float counts as any that equals it" {
 
 test "a passed test that expects a NaN matches no output" {
   model = explore_by_equality(0, [1], (state, _) => (state, 1.0))
-  passed = [Test<Int, F64> { inputs: [1], expected: [F64.infinity() - F64.infinity()] }]
+  passed = [Test<Int, F64> { inputs: [1], expected: [F64.nan()] }]
   expect model.remaining_suite(0, 1, passed) == model.suite(0, 1)
 }

@@ -1,8 +1,9 @@
 // Draws a model, a suite, and the results of some implementation on a rig that may be unreliable.
 
-import conformance { Explanation, Model, Suite, Suspect, Test, explore }
+import conformance { Explanation, Model, Suite, Suspect, Test }
 import random
 import ./machines { Recipe, Table }
+import ./models { model_of }
 
 pub type Implementation = correct | one_fault | two_faults | unrelated
 pub type Selection = whole | filtered | joined | with_long_walk
@@ -28,10 +29,6 @@ pub fn Trial.machine_of(self, suspect: Suspect<Int, Int>) -> Table {
     suspect.next_state.inputs(),
     suspect.output,
   )
-}
-
-fn model_of(written: Table) -> Model<Int, Int> {
-  explore(0, written.inputs(), (state, input) => written.step(state, input))
 }
 
 pub fn Plan.trial(self) -> Trial {

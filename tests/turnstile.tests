@@ -1,11 +1,12 @@
-// README.md's turnstile, which the examples of explanations share.
+// README.md's turnstile, which the examples share.
 
 import conformance { Explanation, Model, Suite, explore }
 
 pub type Action = coin | push
 
-pub fn turnstile() -> Model<Action, Bool> {
-  explore(false, Action.all, (is_paid, action) => match action {
+// Its state is whether it has been paid, and its output is whether someone got through.
+pub fn turnstile(actions: [Action] = Action.all) -> Model<Action, Bool> {
+  explore(false, actions, (is_paid, action) => match action {
     :coin => (true, false)
     :push => (false, is_paid)
   })

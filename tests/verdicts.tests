@@ -24,7 +24,7 @@ test "tests that disagree after the same inputs are unrepeatable" {
 }
 
 test "an implementation that always gives a NaN is faulty, and not unrepeatable" {
-  nan = F64.infinity() - F64.infinity()
+  nan = F64.nan()
   model = explore_by_equality(0, [1.0], (state, input) => (state, input))
   twice = Suite { tests: model.suite(0, 100).tests + model.suite(0, 100).tests }
   expect model.explain_by_equality(twice, [[nan], [nan]]) is :faulty(_)
@@ -63,7 +63,7 @@ test "a test with an input that the model lacks is refused" {
 }
 
 test "a NaN among the inputs is recognised, unless the model has several" {
-  nan = F64.infinity() - F64.infinity()
+  nan = F64.nan()
   one = explore_by_equality(0, [1.0, nan], (state, input) => (state, input.is_nan()))
   expect one.explain_by_equality(one.suite(0, 100), [[false], [true]]) is :passed
 
