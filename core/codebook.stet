@@ -1,6 +1,11 @@
-// Turns the inputs or outputs of a user's tests back into the numbers that a model's machine uses.
+// Turns the inputs or outputs of a user's tests back into the numbers that a model's machine uses,
+// in order to explain a run.
+//
+// Explaining's rule for NaNs is that all values that don't equal themselves count as one. Otherwise
+// a model's own tests of a NaN would be refused, and an implementation that always gave one would
+// be unrepeatable. Skipping has the opposite rule, in `passed_input_number`.
 
-import ./numbering { Numbering }
+import ./numbering { Numbering, numbered_in_order }
 import ./stepping { has_no_repeats }
 
 pub type Codebook<T: Equal + Owned, Values: Numbering<T> + Owned> {
@@ -24,14 +29,14 @@ pub fn Codebook.of(known: [T], take empty: Values) -> Codebook<T, Values> {
 
   claim identical(result.values(), known) and has_no_repeats(known)
 
-  var numbering = empty, nans = List<Size>()
+  var nans = List<Size>()
   for at, value in known {
-    if numbering.number_of(value) != at { panic("a model lists each value once") }
     if value != value { nans.push(at) }
   }
 
   // There's no telling which of several is meant, so a NaN is then taken to be none of them.
-  Codebook { numbering, nan_number: if nans.size == 1 { nans[0] } else { none } }
+  nan_number = if nans.size == 1 { nans[0] } else { none }
+  Codebook { numbering: numbered_in_order(known, empty), nan_number }
 }
 
 // A value that the model doesn't have gets a number beyond the model's.
@@ -43,18 +48,6 @@ fn Codebook.number_of(edit self, value: T) -> Size {
   number = @nan_number else @numbering.number_of(value)
   @nan_number = number
   number
-}
-
-// Returns none for a value that equals none of those so far, such as a NaN, and doesn't give it a
-// number.
-pub fn Codebook.known_number(self, value: T, guess: Size) -> Size? {
-  claim if result is some(number) {
-    @values().get(number) == value
-  } else {
-    not @values().has(value)
-  }
-
-  if value == value { @numbering.known_number(value, guess) } else { none }
 }
 
 pub fn Codebook.numbered(self, number: Size) -> T {

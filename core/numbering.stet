@@ -1,5 +1,7 @@
 // Gives each different value a number, in the order that they're first seen.
 
+import ./stepping { has_no_repeats }
+
 pub trait Numbering<T: Equal> {
   // The values so far, each at its number.
   spec values(self) -> [T]
@@ -28,6 +30,23 @@ pub trait Numbering<T: Equal> {
 
   seen_count(self) -> Size
     claim result == @values().size
+}
+
+// Takes an empty numbering, and numbers each of a model's values by its position.
+pub fn numbered_in_order<T: Equal + Owned, Values: Numbering<T> + Owned>(
+  known: [T],
+  take empty: Values,
+) -> Values {
+  proved require empty.values().size == 0
+
+  claim identical(result.values(), known) and has_no_repeats(known)
+
+  var numbering = empty
+  for at, value in known {
+    if numbering.number_of(value) != at { panic("a model lists each value once") }
+  }
+
+  numbering
 }
 
 // Finds a value by its hash.

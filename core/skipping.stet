@@ -2,10 +2,9 @@
 
 part skipping_terms
 
-import ./codebook { Codebook }
 import ./covering { are_apart, covers, covers_all, no_fewer_steps, step_count }
 import ./machine { AnyWord, Machine, Word, start_state }
-import ./numbering { Numbering }
+import ./numbering { Numbering, numbered_in_order }
 import ./stepping { has_no_repeats }
 import ./suite { Suite, Test }
 import ./word_tree { Full, WordTree }
@@ -34,7 +33,7 @@ pub fn remaining_tests<Input: Equal + Copy + Owned, Output: Equal + Copy + Owned
     }
   }
 
-  inputs = Codebook<Input, Inputs>.of(model.inputs, no_inputs)
+  inputs = numbered_in_order(model.inputs, no_inputs)
   var starts = List<Word>(), guesses = List<Size>()
   for done, case in passed {
     invariant starts.size == done
@@ -67,7 +66,7 @@ pub fn remaining_tests<Input: Equal + Copy + Owned, Output: Equal + Copy + Owned
 // the one after, which saves searching among inputs that can't be hashed.
 fn agreed_start<Input: Equal + Copy + Owned, Output: Equal + Copy + Owned, Inputs: Numbering<Input> + Owned>(
   model: Model<Input, Output>,
-  inputs: Codebook<Input, Inputs>,
+  inputs: Inputs,
   case: Test<Input, Output>,
   edit guesses: List<Size>,
 ) -> Word {
@@ -83,7 +82,7 @@ fn agreed_start<Input: Equal + Copy + Owned, Output: Equal + Copy + Owned, Input
     // So far, the test has the model's inputs and expects its outputs.
     invariant if is_numbered { begins_with(model, case, word) }
 
-    number = inputs.known_number(input, guesses[at]) else break
+    number = passed_input_number(inputs, input, guesses[at]) else break
     guesses[at] = number
     expected = case.expected.get(at) else break
     transition = model.machine.rows[state][number]
@@ -97,6 +96,23 @@ fn agreed_start<Input: Equal + Copy + Owned, Output: Equal + Copy + Owned, Input
   }
 
   word
+}
+
+// Skipping's rule for NaNs is that an input that doesn't equal itself is never the model's. There's
+// no telling which one was run, and to guess could leave out a test that never was. Explaining has
+// the opposite rule, in codebook.stet.
+fn passed_input_number<Input: Equal + Owned, Inputs: Numbering<Input>>(
+  inputs: Inputs,
+  input: Input,
+  guess: Size,
+) -> Size? {
+  claim if result is some(number) {
+    inputs.values().get(number) == input
+  } else {
+    not inputs.values().has(input)
+  }
+
+  if input == input { inputs.known_number(input, guess) } else { none }
 }
 
 // Returns the usual suite's words, less those that a passed word begins with.
