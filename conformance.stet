@@ -71,6 +71,17 @@ internal spec fn Model.answers(self, word: [Size], outputs: [Output]) -> Bool {
   are_below(numbers, @outputs.size) and identical(outputs, picked(@outputs, numbers))
 }
 
+// Whether each test has a word's inputs, and expects the model's outputs for them.
+internal spec fn are_tests_of<Input: Owned, Output: Owned>(
+  model: Model<Input, Output>,
+  tests: [Test<Input, Output>],
+  words: [Word],
+) -> Bool {
+  tests.size == words.size and every at, case in tests {
+    model.spells(words[at], case.inputs) and model.answers(words[at], case.expected)
+  }
+}
+
 internal spec fn Model.word_for<Input: Owned + Equal, Output: Owned>(
   self,
   inputs: [Input],
@@ -288,10 +299,7 @@ pub fn Model.suite<Input: Owned + Copy, Output: Owned + Copy>(
 ) -> Suite<Input, Output> fails SuiteTooLarge {
   claim fails == (wp.generate(@machine, extra_states, max_steps) fails)
   claim if succeeds {
-    words = wp.generate(@machine, extra_states, max_steps)
-    result.tests.size == words.size and every at, case in result.tests {
-      @spells(words[at], case.inputs) and @answers(words[at], case.expected)
-    }
+    are_tests_of(self, result.tests, wp.generate(@machine, extra_states, max_steps))
   }
 
   words = wp.generate(@machine, extra_states, max_steps) catch _ {
@@ -354,9 +362,7 @@ internal fn Model.suite_of<Input: Owned + Copy, Output: Owned + Copy>(
   self,
   words: [Word],
 ) -> Suite<Input, Output> {
-  claim result.tests.size == words.size and every at, case in result.tests {
-    @spells(words[at], case.inputs) and @answers(words[at], case.expected)
-  }
+  claim are_tests_of(self, result.tests, words)
 
   tests = words.map(word => Test {
     inputs: word.map(input => @inputs[input]),

@@ -3,7 +3,7 @@
 
 part proofs/by_equality, proofs/end_to_end, proofs/explanations, proofs/passed_tests
 
-import ./conformance { Explanation, Model, Suite, Test, explore, explore_by_equality }
+import ./conformance { Explanation, Model, Suite, Test, are_tests_of, explore, explore_by_equality }
 import ./core/behaviour { outputs_of, state_after, table_keeps_step, treats_equals_alike }
 import ./core/covering { step_count }
 import ./core/explaining {
@@ -13,7 +13,7 @@ import ./core/explaining {
 import ./core/faults { Fault }
 import ./core/fewest { acts_as, none_is_smaller }
 import ./core/machine { AnyWord, Machine, Transition, Word, start_state }
-import ./core/skipping { are_tests_of, begins_with, is_whole_suite, unpassed }
+import ./core/skipping { begins_with, is_whole_suite, unpassed }
 import ./core/stepping { are_below, has_no_repeats, is_table_of, picked }
 import ./core/wp
 

@@ -7,7 +7,7 @@ import ./follow_up { follow_up_words }
 import ./quoting { quoted }
 import ./state_names { Route }
 import ./suite { Suite }
-import ../conformance { Model }
+import ../conformance { Model, are_tests_of }
 
 // The verdict is the first of these that applies.
 pub type Explanation<Input: Owned, Output: Owned> =
@@ -110,10 +110,7 @@ pub fn Explanation.follow_up<Input: Owned + Copy, Output: Owned + Copy>(
   claim if succeeds { result.tests.sum(case => case.inputs.size) <= max_steps }
   claim if succeeds and self is :faulty(diagnosis) {
     words = follow_up_words(diagnosis.model.machine, diagnosis.changes, max_steps)
-    result.tests.size == words.size and every at, case in result.tests {
-      diagnosis.model.spells(words[at], case.inputs)
-        and diagnosis.model.answers(words[at], case.expected)
-    }
+    are_tests_of(diagnosis.model, result.tests, words)
   }
 
   :faulty(diagnosis) = self else return Suite { tests: [] }

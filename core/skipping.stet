@@ -9,7 +9,7 @@ import ./stepping { has_no_repeats }
 import ./suite { Suite, Test }
 import ./word_tree { Full, WordTree }
 import ./wp
-import ../conformance { Model, SuiteTooLarge }
+import ../conformance { Model, SuiteTooLarge, are_tests_of }
 
 // The numbering is empty, and only decides how inputs are looked up.
 pub fn remaining_tests<Input: Equal + Copy + Owned, Output: Equal + Copy + Owned, Inputs: Numbering<Input> + Owned>(

@@ -49,17 +49,6 @@ spec fn uncovered(words: [Word], passed: [Word]) -> [Word] {
   words.filter(word => not covers(passed, word))
 }
 
-// Whether each test has a word's inputs, and expects the model's outputs for them.
-pub spec fn are_tests_of<Input: Owned, Output: Owned>(
-  model: Model<Input, Output>,
-  tests: [Test<Input, Output>],
-  words: [Word],
-) -> Bool {
-  tests.size == words.size and every at, case in tests {
-    model.spells(words[at], case.inputs) and model.answers(words[at], case.expected)
-  }
-}
-
 // The words that are left out have no more steps than any tests that run the passed words.
 proof fn few_steps_are_skipped(words: [Word], passed: [Word], longest: [Word]) {
   require are_apart(words), covers_all(longest, passed)
