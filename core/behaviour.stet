@@ -1,7 +1,7 @@
 // What a user's step function does over a sequence of inputs, and why its table does the same.
 // Nothing here is compiled.
 
-import ./machine { Machine, Word, start_state }
+import ./machine { Machine, start_state }
 import ./stepping { are_below, is_table_of, picked }
 
 pub spec fn state_after<State, Input, Output>(

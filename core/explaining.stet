@@ -9,7 +9,7 @@ import ./faults {
   Fault, are_runs_of, extend_outputs, fault_acts_as_change, fault_explains_as_change,
 }
 import ./follow_up { tell_apart, follow_up_words }
-import ./machine { AnyWord, Word, start_state }
+import ./machine { AnyWord, Word }
 import ./numbering { Numbering }
 import ./runs { Run, first_conflict }
 import ./state_names { Route, StateNames }

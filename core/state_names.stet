@@ -33,7 +33,7 @@ internal fn StateNames.of(machine: Machine, take inputs: List<Input>) -> Frozen<
 
   // Exploring and minimising both keep this order, so what's sorted by state is sorted by route.
   routes = Routes.of(machine)
-  if any at, route in routes.list { route.state != at } {
+  if any at, step in routes.last_steps { step.state != at } {
     panic("states are numbered in the order of their routes")
   }
 

@@ -16,7 +16,7 @@ import ./covering {
   ways_out,
 }
 import ./identifiers { Identifiers, identify, only_one_choice }
-import ./machine { AnyWord, Machine, Word, runs_in_two_parts, same_outputs_in_parts, start_state }
+import ./machine { AnyWord, Machine, Word, same_outputs_in_parts, start_state }
 import ./period { period_of }
 import ./routes { Routes, lead_apart }
 import ./word_order { longest_among, with_graft, with_suffixes }
@@ -94,8 +94,8 @@ pub fn generate(machine: Machine, extra_states: Size, max_steps: Size) -> List<W
 // Adds a shortest word for each state to an empty tree.
 fn reach_states(machine: Machine, routes: Routes, edit tree: WordTree) -> List<Probe> fails Full {
   proved require tree.words.size == 1
-  proved require routes.list.size == machine.size()
-    and lead_apart(machine, routes.list, routes.words)
+  proved require routes.last_steps.size == machine.size()
+    and lead_apart(machine, routes.last_steps, routes.words)
 
   claim tree.max_steps == old tree.max_steps
   claim if succeeds {
@@ -112,13 +112,13 @@ fn reach_states(machine: Machine, routes: Routes, edit tree: WordTree) -> List<P
     }
   }
 
-  for node in 1..routes.list.size {
+  for node in 1..routes.last_steps.size {
     invariant tree.max_steps == old tree.max_steps and tree.words == routes.words[..node]
 
-    _ = tree.add_input(routes.list[node].parent, routes.list[node].input)
+    _ = tree.add_input(routes.last_steps[node].parent, routes.last_steps[node].input)
   }
 
-  routes.list.map(route => Probe { state: route.state, further: 0 })
+  routes.last_steps.map(step => Probe { state: step.state, further: 0 })
 }
 
 // Follows each inner probe with each input, until only outer probes are left to follow.

@@ -8,7 +8,7 @@ spec data Growth { probes: List<Probe>, words: List<Word> }
 
 spec fn first_growth(routes: Routes) -> Growth {
   Growth {
-    probes: routes.list.map(route => Probe { state: route.state, further: 0 }),
+    probes: routes.last_steps.map(step => Probe { state: step.state, further: 0 }),
     words: routes.words,
   }
 }
