@@ -2,17 +2,19 @@
 
 pub module
 
-import ./core/explaining { explain_run }
-import ./core/explanation
-import ./core/fewest { earlier_sources_lead_to, has_earlier_source }
-import ./core/machine { Machine, Transition, Word, start_state }
-import ./core/minimise { minimise }
-import ./core/numbering { Numbering }
-import ./core/skipping { remaining_tests }
-import ./core/state_names
-import ./core/stepping { are_below, are_rows_of, has_no_repeats, is_row_of, is_table_of, picked }
-import ./core/suite
-import ./core/wp
+import ./core/explanations/explanation
+import ./core/explanations/judging { explain_run }
+import ./core/explanations/state_names
+import ./core/machines/machine { Machine, Transition, Word, start_state }
+import ./core/machines/minimise { minimise }
+import ./core/machines/numbering { Numbering }
+import ./core/machines/proofs/fewest { earlier_sources_lead_to, has_earlier_source }
+import ./core/machines/proofs/stepping {
+  are_below, are_rows_of, has_no_repeats, is_row_of, is_table_of, picked,
+}
+import ./core/suites/skipping { remaining_tests }
+import ./core/suites/suite
+import ./core/suites/wp
 
 pub type Suite<Input: Owned, Output: Owned> = suite.Suite<Input, Output>
 pub type Test<Input: Owned, Output: Owned> = suite.Test<Input, Output>

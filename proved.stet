@@ -4,18 +4,20 @@
 part proofs/by_equality, proofs/end_to_end, proofs/explanations, proofs/passed_tests
 
 import ./conformance { Explanation, Model, Suite, Test, are_tests_of, explore, explore_by_equality }
-import ./core/behaviour { outputs_of, state_after, table_keeps_step, treats_equals_alike }
-import ./core/covering { step_count }
-import ./core/explaining {
+import ./core/explanations/judging {
   fault_of, follow_up_shows_difference, has_exact_suspects, is_about, is_disagreement, is_listed,
   routes_lead_to_states, word_is_found_again, has_surplus,
 }
-import ./core/faults { Fault }
-import ./core/fewest { acts_as, none_is_smaller }
-import ./core/machine { AnyWord, Machine, Transition, Word, start_state }
-import ./core/skipping { begins_with, is_whole_suite, unpassed }
-import ./core/stepping { are_below, has_no_repeats, is_table_of, picked }
-import ./core/wp
+import ./core/explanations/proofs/faults { Fault }
+import ./core/machines/machine { AnyWord, Machine, Transition, Word, start_state }
+import ./core/machines/proofs/behaviour {
+  outputs_of, state_after, table_keeps_step, treats_equals_alike,
+}
+import ./core/machines/proofs/covering { step_count }
+import ./core/machines/proofs/fewest { acts_as, none_is_smaller }
+import ./core/machines/proofs/stepping { are_below, has_no_repeats, is_table_of, picked }
+import ./core/suites/skipping { begins_with, is_whole_suite, unpassed }
+import ./core/suites/wp
 
 // A proof needs a particular step function. This one looks its answers up, so it can be any
 // function on finitely many states and inputs.
