@@ -26,7 +26,7 @@ fn refuse_by_count(machine: Machine, extra_states: Size, max_steps: Size) fails 
 fn identify_or_refuse(
   machine: Machine,
   take share: Share,
-  take schedule: TrialSchedule,
+  first_trial: TrialSchedule,
   run_trial: pure fn(Identifiers) fails Full,
 ) -> Identifiers fails Full {
   spec max_steps = old share.tree.max_steps
@@ -49,6 +49,7 @@ fn identify_or_refuse(
     }
   }
 
+  var schedule = first_trial
   identify(machine, (so_far, inputs_left) => {
     invariant every chosen: Identifiers {
       every tests: List<Word> {
