@@ -15,7 +15,7 @@
 - The same model, inputs and allowance always give the same suite, in the same order. So results can be brought back to a suite that's generated again.
 - `max_states` counts the reachable states before any are merged.
 - A model with no inputs has an empty suite.
-- A NaN can be the start or an input, and the suite is right for it. But it equals nothing, so `run` doesn't find that input, and it counts each time that it's listed. In a suite that's explained, it stands for the model's one such input. If the model has several, there's no telling which is meant, so that test is refused.
+- A NaN can be the start or an input, and the suite is right for it. But it equals nothing, so `run` doesn't find that input, and it counts each time that it's listed. In a suite that's explained, it stands for the model's NaN input, if there's just one.
 - If the results stop early, a wrong output among them is reported ahead of the tests that have no result.
 - A passed test with too few or too many expected outputs counts as far as it has both an input and an output. No passed test is refused, even if two contradict each other.
 - The model wouldn't pass a test that has an input which it lacks, or too few or too many expected outputs. So explaining refuses those too.
