@@ -214,6 +214,8 @@ fn tabulate<State: Owned + Equal, Input: Owned, Output: Owned + Equal, States: N
 
     // So that outputs are equal just when their numbers are.
     invariant has_no_repeats(outputs.values())
+
+    // Each state was reached from an earlier one, so all can be reached from the start.
     invariant every later in 1..states.values().size { has_earlier_source(rows, later) }
     invariant states.values().size > 0 and identical(states.values()[0], start)
 

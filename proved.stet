@@ -168,6 +168,7 @@ pub proof fn faulty_implementation_fails(
       agrees_as_its_table(model, written.behaviour, implementation, states, word)
     }
 
+    // It passes every test within the allowance, so the Wp theorem applies.
     prove machine.behaves_like(model.machine)
     alike_as_its_table(model, written.behaviour, implementation, states)
   }

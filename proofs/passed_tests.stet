@@ -65,12 +65,6 @@ proof fn same_passed_same_words(
   require one.all(case => other.has(case)), other.all(case => one.has(case))
 
   claim unpassed(model, words, one) == unpassed(model, words, other)
-
-  filter_same(
-    words,
-    word => not one.any(case => begins_with(model, case, word)),
-    word => not other.any(case => begins_with(model, case, word)),
-  )
 }
 
 // An implementation that passes a test gives the model's outputs for any word that it begins with.

@@ -52,7 +52,6 @@ fn survivors(
     } else {
       for next in step..end {
         invariant are_on_course(machine, site, run, next, walkers)
-        invariant has_all_that_give(machine, site, run, targets, walkers)
 
         advance(machine, site, run, next, edit walkers)
       }
